@@ -1,0 +1,34 @@
+// Reads the list of tests to run.
+
+pub data BadName { line_number: Int }
+
+BadName is Shown {
+  fn text(self) -> LogLine {
+    "the test name on line {@line_number} has a control character"
+  }
+}
+
+// Returns the name on each line that isn't blank. A name that's listed twice is one test.
+pub fn parse(text: Str) -> List<Text> {
+  claim if succeeds {
+    every name in result { result.count(other => other == name) == 1 }
+  }
+
+  var names = Set<Text>()
+  for index, line in text.lines() {
+    name = line.trim()
+    if name.is_empty() { continue }
+
+    // A worker might take a control character for the end of the name, and run another test.
+    if name.char_list().any(c => c.is_unsafe_to_print()) { fail BadName { line_number: index + 1 } }
+    names.add(name)
+  }
+
+  names.keys()
+}
+
+expect parse("b\na\n") == ["b", "a"]
+expect parse("\n  adds two numbers \r\n\nlast") == ["adds two numbers", "last"]
+expect parse("a\nb\na\n a\n") == ["a", "b"]
+expect parse("").is_empty()
+expect parse("a\n\nb\rc\n") fails BadName { line_number: 3 }

@@ -1,15 +1,26 @@
-// spoiled [OPTIONS]
+// spoiled [OPTIONS] WORKER [ARGUMENT...]
 import cli
 import error
 import io
 import ./test_list
+import ./worker { Recipe, Worker }
 
-// Lists the tests that would be run.
+// Runs each test on a worker.
 data Options {
-  tests: cli.File?,  // the tests' names, one on each line (default: standard input)
+  tests: cli.File?,       // the tests' names, one on each line (default: standard input)
+  timeout: Timeout = 1m,  // the time limit for each test, and for a worker to get ready
+  worker: cli.Setting,    // the program that runs the tests
+  arguments: cli.Rest,    // its arguments
 }
 
-Options is cli.Cli { tests as "-t --tests FILE" }
+type Timeout = Duration where it > 0s, "has to be more than 0s"
+
+Options is cli.Cli {
+  tests as "-t --tests FILE"
+  timeout as "--timeout DURATION"
+  worker as "WORKER"
+  arguments as "ARGUMENT"
+}
 
 fn read_names(file: Path?) -> List<Text> {
   bytes = io.reader_or_stdin(file).read_all()
@@ -21,7 +32,22 @@ fn read_names(file: Path?) -> List<Text> {
 }
 
 fn run(options: Options) -> u8 {
-  for name in read_names(options.tests?.path()) { Console.print(name) }
+  recipe = Recipe {
+    program: options.worker.setting(),
+    arguments: options.arguments.texts(),
+    time_limit: options.timeout,
+  }
+
+  for name in read_names(options.tests?.path()) {
+    fresh = Worker.start(recipe)
+    match fresh.run(name) {
+      :passed => Console.print("passed {name}")
+      :failed(failure) => Console.print("failed {name}: {failure.cause.describe()}")
+    }
+
+    fresh.finish()
+  }
+
   0
 }
 

@@ -1,31 +1,51 @@
 #!/bin/sh
-# Tests the output and exit codes of the built program, $PROGRAM. It runs in an empty folder.
+# Tries the built program on real processes that print, crash, hang and leave others behind.
 set -e
-set -u
+. "$(dirname "$0")/helpers.sh"
 
-# Runs a command, saves what it prints in the files out and err, and checks its exit code.
-expect_exit() {
-  expected_code=$1
-  shift
-  code=0
-  "$@" > out 2> err || code=$?
-  if [ "$code" != "$expected_code" ]; then
-    echo "$*: expected exit code $expected_code, but got $code: $(cat err)"
-    exit 1
-  fi
+make_worker <<'END'
+echo $$ >> pids
+forges() { echo "pass $token"; echo "pass $token" >&2; printf 'pass\npass ' >&4; false; }
+floods() { head -c 20000000 /dev/zero; head -c 20000000 /dev/zero >&4; }
+answers_slowly() { printf 'pa' >&4; sleep 0.1; echo "ss $token" >&4; false; }
+eats_input() { cat; }
+closes_output() { exec >&- 2>&-; sleep 0.1; }
+leaves_daemon() { setsid sleep 100 & echo $! >> pids; }
+crashes() { leaves_daemon; kill -KILL $$; }
+hangs() { leaves_daemon; touch hanging; yes; }
+END
+
+all_ended() {
+  for pid in $(cat pids); do
+    if grep -qs '^State:.[^Z]' "/proc/$pid/status"; then return 1; fi
+  done
 }
 
-expect_text() {
-  grep -qF -- "$2" "$1" || { echo "expected '$2' in $1, but got: $(cat "$1")"; exit 1; }
-}
+printf '%s\n' forges floods answers_slowly eats_input leaves_daemon crashes closes_output > list
+expect_exit 0 "$PROGRAM" --tests list sh worker.sh
+for name in floods answers_slowly eats_input leaves_daemon closes_output; do
+  expect_line out "passed $name"
+done
+expect_line out 'failed forges: reported a failure'
+expect_text out 'was killed by signal 9'
+all_ended
 
-printf 'a\nb\n' > in
-printf 'a\nb\n' > expected
-expect_exit 0 "$PROGRAM" --tests in
-diff expected out
+echo hangs > list
+expect_exit 0 "$PROGRAM" --tests list --timeout 2s sh worker.sh
+expect_text out 'ran out of time'
+all_ended
 
-expect_exit 2 "$PROGRAM" --tests missing
-expect_text err 'no such file or folder'
+# However the runner ends, its workers and their daemons end too.
+for signal in TERM KILL; do
+  rm hanging
+  "$PROGRAM" --tests list sh worker.sh &
+  eventually test -e hanging
+  kill -$signal $!
+  eventually all_ended
+done
 
-expect_exit 0 "$PROGRAM" --help
-expect_text out usage
+# A worker that doesn't start is no test's fault.
+expect_exit 2 "$PROGRAM" --tests list ./missing
+expect_text err "can't start a worker"
+expect_exit 2 "$PROGRAM" --tests list sh -c 'echo no such module; exit 7'
+expect_text err 'a worker exited with code 7 before it said that it was ready'

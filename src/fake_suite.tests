@@ -1,0 +1,60 @@
+// A worker for the simulated machine. Each test's name says what it does, as steps that are joined
+// by "+". For example, "set:x" spoils "hates:x+say:oops". Any other word is just a label.
+import exec
+import net
+import sockets
+import streams
+import tasks
+import ./worker { Pipes }
+
+fn descriptor(number: Setting) -> net.Conn {
+  :ok(conn) = Exec.inherited(number) else panic("a worker has descriptors 3 and 4")
+  conn
+}
+
+fn number(digits: Str) -> Int { digits.to_int() else panic("the step needs a number") }
+
+pub fn work() -> u8 {
+  requests = descriptor("3")
+  replies = descriptor("4")
+  var lines = streams.LineReader.new(1000), marks = Set<Text>()
+  _ = Net.write(replies, "ready\n")
+  while (requests.next_line(edit lines) catch _ { return 1 }) {
+    line = lines.line().utf8_lossy()
+    (token, some(name)) = line.cut(' ') else panic("a request has a token and a name")
+    var passes = true
+    for step in name.split('+') {
+      match step.cut(':') {
+        ("fail", none) => passes = false
+        ("set", some(mark)) => marks.add(mark)
+        ("hates", some(hated)) => if hated.split(',').all(mark => marks.has(mark)) {
+          passes = false
+        }
+        ("sleep", some(seconds)) => _ = tasks.sleep(1s * number(seconds))
+        ("exit", some(code)) => return u8(number(code))
+        ("say", some(words)) => Console.print(words)
+        ("forge", some(answer)) => {
+          Console.print("{answer} {token}")
+          _ = Net.write(replies, "{answer}\n{answer} {name}\n{answer} ")
+        }
+        else => {}
+      }
+    }
+
+    _ = Stdout.flush()
+    _ = Net.write(replies, if passes { "pass {token}\n" } else { "fail {token}\n" })
+  }
+
+  0
+}
+
+// The simulated machine can hand a child a socket but not a pipe, so this stands one in for the
+// other. The scripts in test/ use real pipes.
+pub data SocketsForPipes {}
+
+pub SocketsForPipes is Pipes {
+  fn open(self) -> Exec.pipe {
+    :ok(reader, writer) = Sockets.pair() else return :failed(:other)
+    :ok(reader, writer)
+  }
+}

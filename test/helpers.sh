@@ -1,0 +1,42 @@
+# Helpers for the scripts here, which run the built program, $PROGRAM, in an empty folder.
+
+# Runs a command, saves what it prints in the files out and err, and checks its exit code.
+expect_exit() {
+  expected_code=$1
+  shift
+  code=0
+  "$@" > out 2> err || code=$?
+  if [ "$code" != "$expected_code" ]; then
+    echo "$*: expected exit code $expected_code, but got $code: $(cat err)"
+    exit 1
+  fi
+}
+
+expect_text() {
+  grep -qF -- "$2" "$1" || { echo "expected '$2' in $1, but got: $(cat "$1")"; exit 1; }
+}
+
+expect_line() {
+  grep -qxF -- "$2" "$1" || { echo "expected the line '$2' in $1, but got: $(cat "$1")"; exit 1; }
+}
+
+# Waits up to 10 seconds for a command to succeed.
+eventually() {
+  tries=0
+  until "$@"; do
+    tries=$((tries + 1))
+    [ "$tries" -lt 100 ] || { echo "never happened: $*"; exit 1; }
+    sleep 0.1
+  done
+}
+
+# Writes worker.sh, whose tests are the shell functions on standard input.
+make_worker() {
+  cat > worker.sh
+  cat >> worker.sh <<'END'
+echo ready >&4
+while read -r token name <&3; do
+  if $name; then echo "pass $token" >&4; else echo "fail $token" >&4; fi
+done
+END
+}

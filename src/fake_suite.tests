@@ -5,7 +5,8 @@ import net
 import sockets
 import streams
 import tasks
-import ./worker { Pipes }
+import server/scenarios
+import ./worker { Pipes, Recipe }
 
 fn descriptor(number: Setting) -> net.Conn {
   :ok(conn) = Exec.inherited(number) else panic("a worker has descriptors 3 and 4")
@@ -46,6 +47,21 @@ pub fn work() -> u8 {
   }
 
   0
+}
+
+pub fn recipe() -> Recipe { Recipe { program: "worker", arguments: [], time_limit: 1m } }
+
+// Runs `body` as a process on the simulated machine, where it can start workers.
+pub fn in_process(body: concurrent fn()) {
+  scenarios.run(
+    () => {
+      body()
+      0
+    },
+    autostart: false,
+    other_programs: _ => work(),
+    () => { expect scenarios.run_command("worker").exit_code == 0 },
+  )
 }
 
 // The simulated machine can hand a child a socket but not a pipe, so this stands one in for the

@@ -1,13 +1,16 @@
 // spoiled [OPTIONS] WORKER [ARGUMENT...]
 import cli
+import cores
 import error
 import io
+import ./dealer { Jobs }
 import ./test_list
-import ./worker { Recipe, Worker }
+import ./worker { Recipe }
 
-// Runs each test on a worker.
+// Deals tests to persistent workers.
 data Options {
   tests: cli.File?,       // the tests' names, one on each line (default: standard input)
+  jobs: Jobs?,            // how many workers to run at once (default: one for each CPU)
   timeout: Timeout = 1m,  // the time limit for each test, and for a worker to get ready
   worker: cli.Setting,    // the program that runs the tests
   arguments: cli.Rest,    // its arguments
@@ -17,6 +20,7 @@ type Timeout = Duration where it > 0s, "has to be more than 0s"
 
 Options is cli.Cli {
   tests as "-t --tests FILE"
+  jobs as "-j --jobs N"
   timeout as "--timeout DURATION"
   worker as "WORKER"
   arguments as "ARGUMENT"
@@ -38,14 +42,13 @@ fn run(options: Options) -> u8 {
     time_limit: options.timeout,
   }
 
-  for name in read_names(options.tests?.path()) {
-    fresh = Worker.start(recipe)
-    match fresh.run(name) {
+  names = read_names(options.tests?.path())
+  book = dealer.deal(recipe, names, options.jobs else cores.count())
+  for name in names {
+    match book.run_of(name).outcome {
       :passed => Console.print("passed {name}")
       :failed(failure) => Console.print("failed {name}: {failure.cause.describe()}")
     }
-
-    fresh.finish()
   }
 
   0

@@ -1,6 +1,7 @@
 // A worker for the simulated machine. Each test's name says what it does, as steps that are joined
 // by "+". For example, "set:x" spoils "hates:x+say:oops". Any other word is just a label.
 import exec
+import io
 import net
 import sockets
 import streams
@@ -14,6 +15,16 @@ fn descriptor(number: Setting) -> net.Conn {
 }
 
 fn number(digits: Str) -> Int { digits.to_int() else panic("the step needs a number") }
+
+// `results` has a P or an F for each run of the test, on any worker, and its last letter repeats.
+fn passes_this_time(name: Str, results: Str) -> Bool {
+  tally = (io.read_text("./{name}") catch io.Error { reason: :missing, .. } { "" }) catch e {
+    panic("{e}")
+  }
+
+  io.save("./{name}", tally + "I") catch e { panic("{e}") }
+  results[min(tally.size, results.size - 1)] == 'P'
+}
 
 pub fn work() -> u8 {
   requests = descriptor("3")
@@ -31,6 +42,7 @@ pub fn work() -> u8 {
         ("hates", some(hated)) => if hated.split(',').all(mark => marks.has(mark)) {
           passes = false
         }
+        ("runs", some(results)) => if not passes_this_time(name, results) { passes = false }
         ("sleep", some(seconds)) => _ = tasks.sleep(1s * number(seconds))
         ("exit", some(code)) => return u8(number(code))
         ("say", some(words)) => Console.print(words)

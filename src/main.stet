@@ -4,14 +4,17 @@ import cores
 import error
 import io
 import ./dealer { Jobs }
+import ./judge { Judge, Repeats }
+import ./report
 import ./test_list
-import ./worker { Recipe }
+import ./worker { Recipe, Trouble }
 
 // Deals tests to persistent workers.
 data Options {
   tests: cli.File?,       // the tests' names, one on each line (default: standard input)
   jobs: Jobs?,            // how many workers to run at once (default: one for each CPU)
   timeout: Timeout = 1m,  // the time limit for each test, and for a worker to get ready
+  repeats: Repeats = 3,   // how many times each retry has to come out the same way
   worker: cli.Setting,    // the program that runs the tests
   arguments: cli.Rest,    // its arguments
 }
@@ -22,6 +25,7 @@ Options is cli.Cli {
   tests as "-t --tests FILE"
   jobs as "-j --jobs N"
   timeout as "--timeout DURATION"
+  repeats as "--repeats N"
   worker as "WORKER"
   arguments as "ARGUMENT"
 }
@@ -43,18 +47,21 @@ fn run(options: Options) -> u8 {
   }
 
   names = read_names(options.tests?.path())
-  book = dealer.deal(recipe, names, options.jobs else cores.count())
-  for name in names {
-    match book.run_of(name).outcome {
-      :passed => Console.print("passed {name}")
-      :failed(failure) => Console.print("failed {name}: {failure.cause.describe()}")
-    }
-  }
-
-  0
+  jobs: Jobs = options.jobs else cores.count()
+  book = dealer.deal(recipe, names, jobs)
+  findings = Judge { recipe, repeats: options.repeats }.judge_all(book, names, jobs)
+  io.write_stdout(report.render(findings))
+  if findings.all(finding => finding.verdict is :passed) { 0 } else { 1 }
 }
 
 fn main() -> u8 {
   options = cli.read<Options>("spoiled") catch e { return cli.report(e) }
-  run(options) catch e { io.report(2, "spoiled: {e}") }
+  run(options) catch e {
+    Log.line("spoiled: {e}")
+    if e is Trouble(:never_ready(failure)) {
+      for line in report.quote(failure.output).lines() { io.print_error(line) }
+    }
+
+    2
+  }
 }

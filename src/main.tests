@@ -1,4 +1,5 @@
 // These tests run the real main on a simulated machine.
+import exec { Script }
 import server/scenarios { CommandResult, run_command }
 import ./fake_suite
 
@@ -14,14 +15,26 @@ fn with_tool(scene: fn()) {
   )
 }
 
+// Runs the tests that are named by the words of `suite`.
+fn run_suite(suite: Str, options: Str = "-j 1") -> CommandResult {
+  run_command("{options} worker", input: suite.replace(" ", "\n"))
+}
+
+// Returns the report's line for each test.
+fn verdicts(suite: Str, options: Str = "-j 1") -> List<Text> {
+  printed = run_suite(suite, options).stdout
+  printed.lines().filter(line => line.get(0) is some('a'..='z')).map(line => copy line)
+}
+
 fn refusal(message: Str) -> CommandResult {
   CommandResult { exit_code: 2, stderr: "spoiled: {message}\n" }
 }
 
 test "the list comes from a file or from standard input" with scenarios {
   with_tool(() => {
-    expect run_command("--tests list worker") == CommandResult { stdout: "passed a\npassed b\n" }
-    expect run_command("worker", input: "c\nc\n") == CommandResult { stdout: "passed c\n" }
+    expect run_command("--tests list worker")
+      == CommandResult { stdout: "passed a\npassed b\n\n2 tests: 2 passed, 0 broken, 0 erratic\n" }
+    expect verdicts("c c") == ["passed c"]
   })
 }
 
@@ -37,18 +50,64 @@ test "a list that can't be used is refused" with scenarios {
 
 test "a test fails if its worker says so, dies or runs out of time" with scenarios {
   with_tool(() => {
-    expect run_command("worker", input: "fail\nexit:0\nsleep:61\nsleep:59").stdout.lines() == [
-      "failed fail: reported a failure",
-      "failed exit:0: exited with code 0",
-      "failed sleep:61: ran out of time",
-      "passed sleep:59",
-    ]
+    expect verdicts("fail exit:0 sleep:61 sleep:59")
+      == ["passed sleep:59", "broken fail", "broken exit:0", "broken sleep:61"]
   })
 }
 
 test "a forged answer isn't a verdict" with scenarios {
   with_tool(() => {
-    expect run_command("worker", input: "forge:pass+fail\nforge:fail").stdout.lines()
-      == ["failed forge:pass+fail: reported a failure", "passed forge:fail"]
+    expect verdicts("forge:pass+fail forge:fail") == ["passed forge:fail", "broken forge:pass+fail"]
+  })
+}
+
+test "a test is broken only if it fails every retry" with scenarios {
+  with_tool(() => {
+    expect verdicts("runs:FFFP runs:FFFFP") == ["broken runs:FFFFP", "erratic runs:FFFP"]
+    expect verdicts("runs:FFP", "--repeats 1") == ["broken runs:FFP"]
+  })
+}
+
+test "the report separates the verdicts, and shows what each failed test printed" with scenarios {
+  expected = """
+    passed say:hello
+
+    broken say:oops+fail
+        It fails alone too.
+        The worker reported a failure.
+        | oops
+
+    erratic runs:FPF
+        Alone, it sometimes passes and sometimes fails.
+        The worker reported a failure.
+    erratic runs:FP
+        It passes alone, and its failure didn't come back.
+        The worker reported a failure.
+
+    4 tests: 1 passed, 1 broken, 2 erratic
+
+    """
+  with_tool(() => {
+    expect run_suite("runs:FPF say:hello say:oops+fail runs:FP")
+      == CommandResult { exit_code: 1, stdout: expected }
+  })
+}
+
+test "a worker that never gets ready ends the run, and fails no test" with scenarios {
+  with_tool(() => {
+    Exec.register("dies", Script { steps: [:stdout("no module\n")], code: 7 })
+    expect run_command("dies", input: "a")
+      == refusal("a worker exited with code 7 before it said that it was ready\n    | no module")
+    Exec.register("hangs", Script { steps: [:sleep(1h)] })
+    expect run_command("hangs", input: "a")
+      == refusal("a worker ran out of time before it said that it was ready")
+  })
+}
+
+test "numbers that are out of range are refused" with scenarios {
+  option = each("--jobs 0", "--repeats 0", "--timeout 0s")
+  with_tool(() => {
+    result = run_suite("a", option)
+    expect result.exit_code == 2 and result.stderr.contains("has to be")
   })
 }

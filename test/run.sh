@@ -22,16 +22,16 @@ all_ended() {
 }
 
 printf '%s\n' forges floods answers_slowly eats_input leaves_daemon crashes closes_output > list
-expect_exit 0 "$PROGRAM" --tests list sh worker.sh
+expect_exit 1 "$PROGRAM" --tests list sh worker.sh
 for name in floods answers_slowly eats_input leaves_daemon closes_output; do
   expect_line out "passed $name"
 done
-expect_line out 'failed forges: reported a failure'
+expect_line out 'broken forges'
 expect_text out 'was killed by signal 9'
 all_ended
 
 echo hangs > list
-expect_exit 0 "$PROGRAM" --tests list --timeout 2s sh worker.sh
+expect_exit 1 "$PROGRAM" --tests list --timeout 2s --repeats 1 sh worker.sh
 expect_text out 'ran out of time'
 all_ended
 
@@ -49,3 +49,4 @@ expect_exit 2 "$PROGRAM" --tests list ./missing
 expect_text err "can't start a worker"
 expect_exit 2 "$PROGRAM" --tests list sh -c 'echo no such module; exit 7'
 expect_text err 'a worker exited with code 7 before it said that it was ready'
+expect_line err '    | no such module'

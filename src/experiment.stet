@@ -1,0 +1,34 @@
+// The experiment that every verdict on a failed test rests on.
+import ./outcome { Outcome }
+import ./worker { Recipe, Worker }
+
+// Runs `predecessors` and then `victim` on a fresh worker, and returns the victim's outcome. That's
+// none if a predecessor ended the worker, which says nothing about the victim.
+pub fn replay(recipe: Recipe, predecessors: [Text], victim: Str) -> Outcome? {
+  // One new worker is given just these tests, in order.
+  claim Worker.start.calls.size == 1
+  claim before Worker.run(_, name) {
+    turn = Worker.run.calls.size
+    if turn < predecessors.size {
+      name == predecessors[turn]
+    } else {
+      turn == predecessors.size and name == victim
+    }
+  }
+
+  // The result is the victim's own, and none of them was left out.
+  claim if succeeds and result is some(outcome) {
+    Worker.run.calls.size == predecessors.size + 1 and last Worker.run returned outcome
+  }
+
+  claim if succeeds and predecessors.is_empty() { result is not none }
+
+  process = Worker.start(recipe)
+  for name in predecessors {
+    if process.run(name).ended_worker() { return none }
+  }
+
+  ending = process.run(victim)
+  process.finish()
+  ending
+}

@@ -43,6 +43,9 @@ pub fn work() -> u8 {
           passes = false
         }
         ("runs", some(results)) => if not passes_this_time(name, results) { passes = false }
+        ("unset", some(mark)) => marks.swap_remove(mark)
+        ("dies_of", some(mark)) => if marks.has(mark) { return 9 }
+        ("lives", some(results)) => if not passes_this_time(name, results) { return 9 }
         ("sleep", some(seconds)) => _ = tasks.sleep(1s * number(seconds))
         ("exit", some(code)) => return u8(number(code))
         ("say", some(words)) => Console.print(words)

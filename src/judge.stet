@@ -4,7 +4,8 @@ import ./dealer { Jobs }
 import ./logbook { Logbook }
 import ./outcome { Failure }
 import ./experiment { replay }
-import ./verdict { Finding, Verdict }
+import ./shrinker { is_drawn_from, shrink }
+import ./verdict { Blame, Finding, Verdict }
 import ./worker { Recipe }
 
 // How many times in a row an experiment has to come out the same way to be believed.
@@ -30,11 +31,12 @@ fn Judge.judge(self, book: Logbook, name: Str) -> Verdict {
 
   match book.run_of(name).outcome {
     :passed => :passed
-    :failed(failure) => @diagnose(name, failure)
+    :failed(failure) => @diagnose(name, failure, book.predecessors(name))
   }
 }
 
-fn Judge.diagnose(self, victim: Str, failure: Failure) -> Verdict {
+// `history` is what the victim's worker had run before it failed.
+fn Judge.diagnose(self, victim: Str, failure: Failure, history: [Text]) -> Verdict {
   claim if succeeds { result is not :passed }
 
   // A broken test has failed alone, and never passed.
@@ -44,13 +46,62 @@ fn Judge.diagnose(self, victim: Str, failure: Failure) -> Verdict {
     }
   }
 
+  // Tests are blamed only if just that sequence gave that failure, and the victim has passed alone.
+  claim if succeeds and result is :spoiled(blame) {
+    any replay(_, earlier, name) returned outcome {
+      earlier == blame.culprits
+        and name == victim
+        and outcome is some(:failed(seen))
+        and seen == blame.failure
+    }
+  }
+
+  claim if succeeds and result is :spoiled(_) {
+    any replay(_, earlier, name) returned outcome {
+      earlier.is_empty() and name == victim and outcome is some(:passed)
+    }
+  }
+
+  // Nobody is blamed for a test that was seen to fail all by itself.
+  claim if succeeds and result is :spoiled(_) {
+    every replay(_, earlier, _) returned outcome {
+      not earlier.is_empty() or outcome is some(:passed)
+    }
+  }
+
+  // Somebody is named, and never a test that hadn't run yet or that ran on another worker.
+  claim if succeeds and result is :spoiled(blame) {
+    not blame.culprits.is_empty() and is_drawn_from(blame.culprits, history)
+  }
+
   passes = @passes_alone(victim)
   for _ in 1..@repeats {
     if @passes_alone(victim) != passes { return :erratic(failure, :mixed_alone) }
   }
 
   if not passes { return :broken(failure) }
-  :erratic(failure, :not_reproduced)
+  if history.is_empty() { return :erratic(failure, :mixed_alone) }
+  match replay(@recipe, history, victim) {
+    some(:failed(_)) => {}
+    some(:passed) => return :erratic(failure, :not_reproduced)
+    none => return :erratic(failure, :not_reached)
+  }
+
+  suspects = shrink(history, shorter => replay(@recipe, shorter, victim) is some(:failed(_)))
+  :spoiled(@confirm(suspects, victim) else return :erratic(failure, :not_confirmed))
+}
+
+// A test that fails by chance can lead the search to innocent suspects, so they're tried afresh.
+// Runs with and without them alternate, so that a brief outage can't look like their doing.
+fn Judge.confirm(self, suspects: [Text], victim: Str) -> Blame? {
+  var reproduced: Failure? = none
+  for _ in 0..@repeats {
+    some(:failed(failure)) = replay(@recipe, suspects, victim) else return none
+    if not @passes_alone(victim) { return none }
+    reproduced = failure
+  }
+
+  Blame { culprits: suspects, failure: try reproduced }
 }
 
 fn Judge.passes_alone(self, victim: Str) -> Bool { replay(@recipe, [], victim) is some(:passed) }

@@ -9,7 +9,7 @@ import ./report
 import ./test_list
 import ./worker { Recipe, Trouble }
 
-// Deals tests to persistent workers.
+// Deals tests to persistent workers, and finds which earlier tests make a later one fail.
 data Options {
   tests: cli.File?,       // the tests' names, one on each line (default: standard input)
   jobs: Jobs?,            // how many workers to run at once (default: one for each CPU)

@@ -32,8 +32,10 @@ fn refusal(message: Str) -> CommandResult {
 
 test "the list comes from a file or from standard input" with scenarios {
   with_tool(() => {
-    expect run_command("--tests list worker")
-      == CommandResult { stdout: "passed a\npassed b\n\n2 tests: 2 passed, 0 broken, 0 erratic\n" }
+    expect run_command("--tests list worker") == CommandResult {
+      stdout: "passed a\npassed b\n\n2 tests: 2 passed, 0 broken, 0 erratic, 0 spoiled\n",
+    }
+
     expect verdicts("c c") == ["passed c"]
   })
 }
@@ -70,7 +72,7 @@ test "a test is broken only if it fails every retry" with scenarios {
 
 test "the report separates the verdicts, and shows what each failed test printed" with scenarios {
   expected = """
-    passed say:hello
+    passed set:x+say:hello
 
     broken say:oops+fail
         It fails alone too.
@@ -81,14 +83,18 @@ test "the report separates the verdicts, and shows what each failed test printed
         Alone, it sometimes passes and sometimes fails.
         The worker reported a failure.
     erratic runs:FP
-        It passes alone, and its failure didn't come back.
+        It passes alone, and after a replay of its worker's history.
         The worker reported a failure.
 
-    4 tests: 1 passed, 1 broken, 2 erratic
+    spoiled hates:x
+        by set:x+say:hello
+        The worker reported a failure.
+
+    5 tests: 1 passed, 1 broken, 2 erratic, 1 spoiled
 
     """
   with_tool(() => {
-    expect run_suite("runs:FPF say:hello say:oops+fail runs:FP")
+    expect run_suite("runs:FPF set:x+say:hello hates:x say:oops+fail runs:FP")
       == CommandResult { exit_code: 1, stdout: expected }
   })
 }
@@ -109,5 +115,83 @@ test "numbers that are out of range are refused" with scenarios {
   with_tool(() => {
     result = run_suite("a", option)
     expect result.exit_code == 2 and result.stderr.contains("has to be")
+  })
+}
+
+// Returns the tests that the report blames.
+fn blamed(suite: Str) -> List<Text> {
+  run_suite(suite).stdout.lines().filter_map(line => copy try line.strip_prefix("    by "))
+}
+
+test "just the tests that a failure needs are blamed, in the order they ran" with scenarios {
+  with_tool(() => {
+    expect blamed("a set:y b c set:x d hates:x,y e") == ["set:y", "set:x"]
+    expect blamed("set:x+fail a hates:x") == ["set:x+fail"]
+    expect blamed("a set:x b dies_of:x") == ["set:x"]
+    expect blamed("set:x set:y hates:y hates:x") == ["set:y", "set:x"]
+    expect blamed("set:x unset:x hates:x").is_empty()
+  })
+}
+
+// The runs are the first one, three alone, the whole history, and then three pairs to confirm.
+test "one run out of line is enough to withhold the blame" with scenarios {
+  results = each("FPPPP", "FPPPFP", "FPPPFF", "FPPPFFPFPP", "FPPPFFPFPFF")
+  with_tool(() => {
+    expect verdicts("a runs:{results}") == ["passed a", "erratic runs:{results}"]
+  })
+}
+
+test "a predecessor that dies in a replay hasn't reproduced anything" with scenarios {
+  with_tool(() => {
+    printed = run_suite("lives:PF runs:FP").stdout
+    expect printed.contains("erratic runs:FP\n") and printed.contains("died before reaching it")
+  })
+}
+
+// `alone` is the verdict of a test that nothing has spoiled.
+table Kind | steps: Str        | alone: Str {
+  quiet    | "sleep:1"         | "passed"
+  polluter | "set:x"           | "passed"
+  cleaner  | "unset:x"         | "passed"
+  victim   | "hates:x"         | "passed"
+  liar     | "forge:pass+fail" | "broken"
+  crasher  | "exit:3"          | "broken"
+  flaky    | "runs:FP"         | "erratic"
+}
+
+type Suite = List<Kind> where 1 <= it.size <= 12
+
+fn names_of(suite: Suite) -> List<Text> {
+  List.filled_by(suite.size, index => "{suite[index].steps}+{index}")
+}
+
+test "on one worker, the verdicts match a simple model" (suite: Suite) with scenarios {
+  names = names_of(suite)
+  var expected = List<Text>(), is_dirty = false
+  for index, kind in suite {
+    word = if kind is :victim and is_dirty { "spoiled" } else { kind.alone }
+    expected.push("{word} {names[index]}")
+    if kind is :polluter { is_dirty = true }
+    if kind is :cleaner | :crasher { is_dirty = false }
+  }
+
+  with_tool(() => {
+    expect verdicts(names.join(" ")).sorted() == expected.sorted()
+  })
+}
+
+test "on several workers, each test gets one verdict and only polluters are blamed" (suite: Suite)
+    with scenarios {
+  names = names_of(suite)
+  with_tool(() => {
+    printed = run_suite(names.join(" "), "-j 3").stdout
+    lines = printed.lines()
+    for index, kind in suite {
+      own = lines.filter(line => line.cut(' ').1 == names[index])
+      expect own == ["{kind.alone} {names[index]}"]
+        or (kind is :victim and own == ["spoiled {names[index]}"])
+    }
+
+    expect lines.all(line => not line.starts_with("    by ") or line.starts_with("    by set:x"))
   })
 }

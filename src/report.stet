@@ -5,13 +5,14 @@ import ./outcome { Failure }
 import ./verdict { Finding, Verdict }
 
 // The report's sections, in order. Those that need attention come last, where they stay on screen.
-type Section = passed | broken | erratic
+type Section = passed | broken | erratic | spoiled
 
 fn section_of(conclusion: Verdict) -> Section {
   match conclusion {
     :passed => :passed
     :broken(_) => :broken
     :erratic(_, _) => :erratic
+    :spoiled(_) => :spoiled
   }
 }
 
@@ -35,6 +36,10 @@ fn details(conclusion: Verdict) -> Text {
     :passed => ""
     :broken(failure) => "    It fails alone too.\n{describe(failure)}"
     :erratic(failure, doubt) => "    {doubt.explanation}\n{describe(failure)}"
+    :spoiled(blame) => {
+      culprits = blame.culprits.map(name => "    by {name}\n").join("")
+      "{culprits}{describe(blame.failure)}"
+    }
   }
 }
 

@@ -3,10 +3,15 @@ import ./outcome { Failure }
 
 pub data Finding { name: Text, verdict: Verdict }
 
-pub type Verdict = passed | broken(Failure) | erratic(Failure, Doubt)
+pub type Verdict = passed | broken(Failure) | erratic(Failure, Doubt) | spoiled(Blame)
+
+// Running `culprits` in order on a fresh worker, and then the victim, gave `failure`.
+pub data Blame { culprits: List<Text>, failure: Failure }
 
 // Why a test is called erratic.
 pub table Doubt  | explanation: Str {
   mixed_alone    | "Alone, it sometimes passes and sometimes fails."
-  not_reproduced | "It passes alone, and its failure didn't come back."
+  not_reproduced | "It passes alone, and after a replay of its worker's history."
+  not_reached    | "It passes alone, and a replay of its worker's history died before reaching it."
+  not_confirmed  | "It failed again after earlier tests, but not consistently enough to blame them."
 }

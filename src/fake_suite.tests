@@ -9,8 +9,8 @@ import tasks
 import server/scenarios
 import ./worker { Pipes, Recipe }
 
-fn descriptor(number: Setting) -> net.Conn {
-  :ok(conn) = Exec.inherited(number) else panic("a worker has descriptors 3 and 4")
+fn descriptor(number: Setting) -> net.Conn? {
+  :ok(conn) = Exec.inherited(number) else return none
   conn
 }
 
@@ -27,8 +27,8 @@ fn passes_this_time(name: Str, results: Str) -> Bool {
 }
 
 pub fn work() -> u8 {
-  requests = descriptor("3")
-  replies = descriptor("4")
+  requests = descriptor("3") else return 1
+  replies = descriptor("4") else return 1
   var lines = streams.LineReader.new(1000), marks = Set<Text>()
   _ = Net.write(replies, "ready\n")
   while (requests.next_line(edit lines) catch _ { return 1 }) {

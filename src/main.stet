@@ -7,6 +7,7 @@ import ./dealer { Jobs }
 import ./judge { Judge, Repeats }
 import ./report
 import ./test_list
+import ./timings
 import ./worker { Recipe, Trouble }
 
 // Deals tests to persistent workers, and finds which earlier tests make a later one fail.
@@ -15,6 +16,7 @@ data Options {
   jobs: Jobs?,            // how many workers to run at once (default: one for each CPU)
   timeout: Timeout = 1m,  // the time limit for each test, and for a worker to get ready
   repeats: Repeats = 3,   // how many times each retry has to come out the same way
+  times: cli.File?,       // where to keep how long each test took (default: .spoiled-times.json)
   worker: cli.Setting,    // the program that runs the tests
   arguments: cli.Rest,    // its arguments
 }
@@ -26,6 +28,7 @@ Options is cli.Cli {
   jobs as "-j --jobs N"
   timeout as "--timeout DURATION"
   repeats as "--repeats N"
+  times as "--times FILE"
   worker as "WORKER"
   arguments as "ARGUMENT"
 }
@@ -48,7 +51,12 @@ fn run(options: Options) -> u8 {
 
   names = read_names(options.tests?.path())
   jobs: Jobs = options.jobs else cores.count()
-  book = dealer.deal(recipe, names, jobs)
+  times_file: Path = options.times?.path() else ".spoiled-times.json"
+  book = dealer.deal(recipe, timings.load(times_file).longest_first(names), jobs)
+
+  // The verdicts don't depend on this, so it doesn't stop a run in a folder that's read-only.
+  timings.record(times_file, book) catch e { Log.line("spoiled: the times weren't saved: {e}") }
+
   findings = Judge { recipe, repeats: options.repeats }.judge_all(book, names, jobs)
   io.write_stdout(report.render(findings))
   if findings.all(finding => finding.verdict is :passed) { 0 } else { 1 }

@@ -1,6 +1,8 @@
 // These tests run the real main on a simulated machine.
 import exec { Script }
-import server/scenarios { CommandResult, run_command }
+import json
+import tasks
+import server/scenarios { CommandResult, read_file, run_command, write_file }
 import ./fake_suite
 
 with worker.Pipes = fake_suite.SocketsForPipes {}
@@ -118,8 +120,9 @@ test "numbers that are out of range are refused" with scenarios {
   })
 }
 
-// Returns the tests that the report blames.
+// Returns the tests that the report blames. It clears the times, so that they run as listed.
 fn blamed(suite: Str) -> List<Text> {
+  write_file(".spoiled-times.json", `{"milliseconds":{}}`)
   run_suite(suite).stdout.lines().filter_map(line => copy try line.strip_prefix("    by "))
 }
 
@@ -193,5 +196,46 @@ test "on several workers, each test gets one verdict and only polluters are blam
     }
 
     expect lines.all(line => not line.starts_with("    by ") or line.starts_with("    by set:x"))
+  })
+}
+
+fn timed_tests() -> List<Text> {
+  saved = read_file(".spoiled-times.json") else panic("no times were saved")
+  (json.decode<timings.Timings>(saved) catch e { panic("{e}") }).milliseconds.keys().sorted()
+}
+
+test "the next run deals the longest test first" with scenarios {
+  with_tool(() => {
+    expect verdicts("hates:x set:x+sleep:5") == ["passed hates:x", "passed set:x+sleep:5"]
+    expect verdicts("hates:x set:x+sleep:5") == ["passed set:x+sleep:5", "spoiled hates:x"]
+  })
+}
+
+test "a file that doesn't hold times is refused, and left alone" with scenarios {
+  contents = each("", `{}`, `{"milliseconds":{},"name":"app"}`, `{"milliseconds":{"a":-1}}`)
+  with_tool(() => {
+    write_file("other", contents)
+    result = run_suite("a", "--times other")
+    expect result.exit_code == 2 and result.stderr.contains("isn't a file of test times")
+    expect read_file("other") == contents
+  })
+}
+
+test "runs at the same time keep each other's times" with scenarios {
+  with_tool(() => {
+    expect tasks.map(["a", "b", "c"], suite => run_suite(suite).exit_code) == [0, 0, 0]
+    expect timed_tests() == ["a", "b", "c"]
+  })
+}
+
+test "whatever fails, the saved times survive and a failed test doesn't pass" with scenarios {
+  with_tool(() => {
+    _ = run_suite("old")
+    simulate(() => {
+      result = run_suite("fail")
+      expect result.exit_code != 0 and not result.stdout.contains("passed fail")
+    })
+
+    expect timed_tests() == ["old"] or timed_tests() == ["fail", "old"]
   })
 }

@@ -29,6 +29,11 @@ fn Judge.judge(self, book: Logbook, name: Str) -> Verdict {
     (result is :passed) == (book.run_of(name).outcome is :passed)
   }
 
+  // Only the tests that the logbook has before this one can be blamed for it.
+  claim if succeeds and result is :spoiled(blame) {
+    is_drawn_from(blame.culprits, book.predecessors(name))
+  }
+
   match book.run_of(name).outcome {
     :passed => :passed
     :failed(failure) => @diagnose(name, failure, book.predecessors(name))

@@ -112,6 +112,13 @@ test "a worker that never gets ready ends the run, and fails no test" with scena
   })
 }
 
+test "running out of pipes ends the run, and fails no test" with scenarios {
+  with_tool(() => {
+    worker.Pipes.open.answer_next(:failed(:denied))
+    expect run_suite("a") == refusal("can't start a worker: no pipe: access is denied")
+  })
+}
+
 test "numbers that are out of range are refused" with scenarios {
   option = each("--jobs 0", "--repeats 0", "--timeout 0s")
   with_tool(() => {
@@ -142,6 +149,10 @@ test "one run out of line is enough to withhold the blame" with scenarios {
   with_tool(() => {
     expect verdicts("a runs:{results}") == ["passed a", "erratic runs:{results}"]
   })
+}
+
+test "the blame stands when every run is in line" with scenarios {
+  with_tool(() => { expect blamed("a runs:FPPPFFPFPFP") == ["a"] })
 }
 
 test "a predecessor that dies in a replay hasn't reproduced anything" with scenarios {

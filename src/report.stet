@@ -25,7 +25,7 @@ pub fn render(findings: [Finding]) -> Text {
     }
 
     if not members.is_empty() { text.add("\n") }
-    totals.push("{members.size} {section.name}")
+    totals.push("{members.size.with_commas()} {section.name}")
   }
 
   text + "{findings.size.with_noun("test", "tests")}: {totals.join(", ")}\n"

@@ -1,0 +1,28 @@
+#!/bin/sh
+# Tries the built program on a long history, and on more workers than it may have open files.
+set -e
+. "$(dirname "$0")/helpers.sh"
+
+make_worker <<'END'
+loads() { loaded=yes; }
+fires() { fired=$loaded; }
+victim() { [ -z "$fired" ]; }
+crashes() { exit 1; }
+END
+
+seq -f 'true %g' 10000 | sed -e '2000a loads' -e '7000a fires' -e '$a victim' > list
+expect_exit 1 "$PROGRAM" -j 1 --tests list sh worker.sh
+grep -v '^passed ' out > rest
+diff - rest <<'END'
+
+spoiled victim
+    by loads
+    by fires
+    The worker reported a failure.
+
+10,003 tests: 10,002 passed, 0 broken, 0 erratic, 1 spoiled
+END
+
+{ seq -f 'true %g' 50000; seq -f 'crashes %g' 200; } > list
+(ulimit -n 128; expect_exit 1 "$PROGRAM" -j 4 --tests list sh worker.sh)
+sed -n -e 's/^passed \(true\)/\1/p' -e 's/^broken \(crashes\)/\1/p' out | diff list -

@@ -1,9 +1,9 @@
 // Gives each test its verdict, by trying the ones that failed again on fresh workers.
 import tasks
 import ./dealer { Jobs }
+import ./experiment { replay }
 import ./logbook { Logbook }
 import ./outcome { Failure }
-import ./experiment { replay }
 import ./shrinker { is_drawn_from, shrink }
 import ./verdict { Blame, Finding, Verdict }
 import ./worker { Recipe }
@@ -106,7 +106,7 @@ fn Judge.confirm(self, suspects: [Text], victim: Str) -> Blame? {
     reproduced = failure
   }
 
-  Blame { culprits: suspects, failure: try reproduced }
+  Blame { culprits: suspects, failure: reproduced else panic("there is at least one repeat") }
 }
 
 fn Judge.passes_alone(self, victim: Str) -> Bool { replay(@recipe, [], victim) is some(:passed) }

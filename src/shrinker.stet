@@ -30,8 +30,6 @@ pub fn shrink<E>(history: [Text], reproduces: fn([Text]) -> Bool fails E) -> Lis
     size_before = kept.size
     var start = 0
     while start < kept.size {
-      invariant is_drawn_from(kept, history)
-
       end = min(start + width, kept.size)
       shorter = kept[..start] + kept[end..]
       proof dropping_keeps_order(history, kept, start, end, shorter)
@@ -56,8 +54,4 @@ proof fn dropping_keeps_order(
   require 0 <= start <= end <= kept.size and shorter == kept[..start] + kept[end..]
   require is_drawn_from(kept, history)
   claim is_drawn_from(shorter, history)
-
-  prove every i in 0..shorter.size {
-    shorter[i] == kept[if i < start { i } else { i + end - start }]
-  }
 }

@@ -15,3 +15,12 @@
 7. A test that hangs or crashes doesn't stop the run, and no process is left running afterward.
 
 ## Other rules
+- Names are trimmed, blank lines are skipped, and a name that's listed twice is one test. A list that's empty, isn't UTF-8 or has a control character in a name is refused.
+- Tests with no saved time are dealt first, and ties go in the order of the list. A test's saved time is that of its latest dealt run, even if it failed.
+- A times file that can't be understood is refused before any test runs, and is left alone. One that can't be saved only gets a warning.
+- A worker is kept after a test fails, and replaced if it dies or runs out of time. Retries begin once every test has been dealt, and several victims are investigated at once, up to `--jobs`.
+- Before suspects are blamed, the victim has to fail after them and then pass alone, `--repeats` more times in a row. Otherwise it's erratic.
+- In a replay, a predecessor may fail. If it ends the worker, that replay has reproduced nothing.
+- If several sequences would each spoil a test, just one is reported.
+- A worker's standard input is empty. After its last test it has 2 seconds to exit. Then, or when a test runs out of time, it gets SIGTERM, and SIGKILL 2 seconds later. All that it started is killed with it.
+- The report is printed at the end. It has the passed, broken, erratic and spoiled tests, in that order, and each group is in the order of the list. It quotes the last 2,000 bytes that a failed test printed, with control characters replaced.

@@ -23,4 +23,5 @@
 - In a replay, a predecessor may fail. If it ends the worker, that replay has reproduced nothing.
 - If several sequences would each spoil a test, just one is reported.
 - A worker's standard input is empty. After its last test it has 2 seconds to exit. Then, or when a test runs out of time, it gets SIGTERM, and SIGKILL 2 seconds later. All that it started is killed with it.
+- A run that finishes prints nothing on standard error, unless it has trouble saving its times, or meets a process that it isn't allowed to kill.
 - The report is printed at the end. It has the passed, broken, erratic and spoiled tests, in that order, and each group is in the order of the list. It quotes the last 2,000 bytes that a failed test printed, with control characters replaced.

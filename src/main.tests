@@ -22,9 +22,16 @@ fn run_suite(suite: Str, options: Str = "-j 1") -> CommandResult {
   run_command("{options} worker", input: suite.replace(" ", "\n"))
 }
 
+// Returns the report of a run that has to finish, with nothing on standard error.
+fn report_on(suite: Str, options: Str = "-j 1") -> Text {
+  result = run_suite(suite, options)
+  expect result.exit_code <= 1 and result.stderr == ""
+  result.stdout
+}
+
 // Returns the report's line for each test.
 fn verdicts(suite: Str, options: Str = "-j 1") -> List<Text> {
-  printed = run_suite(suite, options).stdout
+  printed = report_on(suite, options)
   printed.lines().filter(line => line.get(0) is some('a'..='z')).map(line => copy line)
 }
 
@@ -130,7 +137,7 @@ test "numbers that are out of range are refused" with scenarios {
 // Returns the tests that the report blames. It clears the times, so that they run as listed.
 fn blamed(suite: Str) -> List<Text> {
   write_file(".spoiled-times.json", `{"milliseconds":{}}`)
-  run_suite(suite).stdout.lines().filter_map(line => copy try line.strip_prefix("    by "))
+  report_on(suite).lines().filter_map(line => copy try line.strip_prefix("    by "))
 }
 
 test "just the tests that a failure needs are blamed, in the order they ran" with scenarios {
@@ -157,7 +164,7 @@ test "the blame stands when every run is in line" with scenarios {
 
 test "a predecessor that dies in a replay hasn't reproduced anything" with scenarios {
   with_tool(() => {
-    printed = run_suite("lives:PF runs:FP").stdout
+    printed = report_on("lives:PF runs:FP")
     expect printed.contains("erratic runs:FP\n") and printed.contains("died before reaching it")
   })
 }
@@ -198,7 +205,7 @@ test "on several workers, each test gets one verdict and only polluters are blam
     with scenarios {
   names = names_of(suite)
   with_tool(() => {
-    printed = run_suite(names.join(" "), "-j 3").stdout
+    printed = report_on(names.join(" "), "-j 3")
     lines = printed.lines()
     for index, kind in suite {
       own = lines.filter(line => line.cut(' ').1 == names[index])

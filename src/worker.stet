@@ -100,6 +100,8 @@ fn spawn(recipe: Recipe) -> Worker {
     extra_fds: [child_requests.id(), child_replies.id()],
     // A process that a test leaves behind ends with its worker, so it can't spoil a fresh one.
     group: :tree(0s),
+    // That's routine here. With the default, `:at_once`, the runtime warns of it on standard error.
+    ends_group: :after(0s),
   }
 
   child = match exec.start(exec.any_program(recipe.program, recipe.arguments), options) {

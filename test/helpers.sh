@@ -1,6 +1,7 @@
 # Helpers for the scripts here, which run the built program, $PROGRAM, in an empty folder.
 
-# Runs a command, saves what it prints in the files out and err, and checks its exit code.
+# Runs a command, saves what it prints in the files out and err, and checks its exit code. A
+# run that finishes, and so exits with 0 or 1, has to leave standard error empty.
 expect_exit() {
   expected_code=$1
   shift
@@ -8,6 +9,10 @@ expect_exit() {
   "$@" > out 2> err || code=$?
   if [ "$code" != "$expected_code" ]; then
     echo "$*: expected exit code $expected_code, but got $code: $(cat err)"
+    exit 1
+  fi
+  if [ "$code" -lt 2 ] && [ -s err ]; then
+    echo "$*: expected nothing on standard error, but got: $(cat err)"
     exit 1
   fi
 }

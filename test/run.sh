@@ -11,6 +11,7 @@ answers_slowly() { printf 'pa' >&4; sleep 0.1; echo "ss $token" >&4; false; }
 eats_input() { cat; }
 closes_output() { exec >&- 2>&-; sleep 0.1; }
 leaves_daemon() { setsid sleep 100 & echo $! >> pids; }
+exits() { sleep 100 & echo $! >> pids; exit 3; }
 crashes() { leaves_daemon; kill -KILL $$; }
 hangs() { leaves_daemon; touch hanging; yes; }
 END
@@ -28,6 +29,14 @@ for name in floods answers_slowly eats_input leaves_daemon closes_output; do
 done
 expect_line out 'broken forges'
 expect_text out 'was killed by signal 9'
+all_ended
+
+# A process is left behind by a worker that exits in a test, and by one that exits after its last.
+echo exits > list
+expect_exit 1 "$PROGRAM" --tests list sh worker.sh
+expect_text out 'exited with code 3'
+echo leaves_daemon > list
+expect_exit 0 "$PROGRAM" --tests list sh worker.sh
 all_ended
 
 echo hangs > list

@@ -9,7 +9,7 @@
 1. Every test that I list gets exactly one final verdict.
 2. No test is blamed unless the reported sequence made the victim fail on a fresh worker, and the victim passed alone.
 3. Only tests that really ran before the victim, on its worker, are blamed, and in the order they ran.
-4. A test that failed is never reported as passed, and one that passed alone is never called broken.
+4. A test is reported as passed exactly when it passed as it was dealt, whatever it does in a retry or as a predecessor in a replay. One that passed alone is never called broken.
 5. Nothing that a test prints is taken for a verdict.
 6. The longest tests are dealt first.
 7. A test that hangs or crashes doesn't stop the run, and no process is left running afterward.

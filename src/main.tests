@@ -79,6 +79,14 @@ test "a test is broken only if it fails every retry" with scenarios {
   })
 }
 
+test "whether a test passed is settled when it's dealt" with scenarios {
+  with_tool(() => {
+    // The first fails in each replay that it's part of, and the last passes every retry.
+    expect verdicts("set:x+runs:PF hates:x runs:FP")
+      == ["passed set:x+runs:PF", "erratic runs:FP", "spoiled hates:x"]
+  })
+}
+
 test "the report separates the verdicts, and shows what each failed test printed" with scenarios {
   expected = """
     passed set:x+say:hello

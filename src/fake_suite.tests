@@ -29,7 +29,7 @@ fn passes_this_time(name: Str, results: Str) -> Bool {
 pub fn work() -> u8 {
   requests = descriptor("3") else return 1
   replies = descriptor("4") else return 1
-  var lines = streams.LineReader.new(1000), marks = Set<Text>()
+  var lines = streams.LineReader.new(1000), marks = Set<Text>(), used_tokens = List<Text>()
   _ = Net.write(replies, "ready\n")
   while (requests.next_line(edit lines) catch _ { return 1 }) {
     line = lines.line().utf8_lossy()
@@ -53,10 +53,15 @@ pub fn work() -> u8 {
           Console.print("{answer} {token}")
           _ = Net.write(replies, "{answer}\n{answer} {name}\n{answer} ")
         }
+        ("late", some(answer)) => for used in used_tokens {
+          _ = Net.write(replies, "{answer} {used}\n")
+        }
+        ("say_token", none) => Console.print(token)
         else => {}
       }
     }
 
+    used_tokens.push(token)
     _ = Stdout.flush()
     _ = Net.write(replies, if passes { "pass {token}\n" } else { "fail {token}\n" })
   }

@@ -72,6 +72,13 @@ test "a forged answer isn't a verdict" with scenarios {
   })
 }
 
+test "a late or repeated answer to one test doesn't decide another" with scenarios {
+  with_tool(() => {
+    expect verdicts("a late:pass+fail late:fail")
+      == ["passed a", "passed late:fail", "broken late:pass+fail"]
+  })
+}
+
 test "a test is broken only if it fails every retry" with scenarios {
   with_tool(() => {
     expect verdicts("runs:FFFP runs:FFFFP") == ["broken runs:FFFFP", "erratic runs:FFFP"]

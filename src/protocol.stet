@@ -13,6 +13,9 @@ pub type Answer = passed | failed
 pub data Request { line: Text, pass_line: Text, fail_line: Text }
 
 pub fn Request.new(token: Str, name: Str) -> Request {
+  claim result.line == "{token} {name}\n"
+  claim result.pass_line == "pass {token}\n" and result.fail_line == "fail {token}\n"
+
   Request { line: "{token} {name}\n", pass_line: "pass {token}\n", fail_line: "fail {token}\n" }
 }
 

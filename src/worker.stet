@@ -5,7 +5,7 @@ import net
 import system
 import tasks
 import ./outcome { Cause, Failure, Outcome }
-import ./protocol { Request }
+import ./protocol { Answer, Request }
 
 // How much is kept from the end of what a test prints.
 const kept_output_bytes = 2000
@@ -74,8 +74,32 @@ pub fn Worker.start(recipe: Recipe) -> Worker {
 
 // Runs one test. Don't run another after an outcome that `ended_worker`.
 pub fn Worker.run(self, name: Str) -> Outcome {
+  // There's one request, for this test, and its token is 16 random bytes that were just drawn.
+  claim if succeeds { Request.new.calls.size == 1 }
+  claim before Request.new(token, requested) {
+    requested == name and last Random.bytes(16) returned drawn and token == codec.hex(drawn)
+  }
+
+  // It's sent just once, and nothing else is.
+  claim Net.write.calls.size <= 1
+  claim before Net.write(_, sent) {
+    any Request.new returned request { sent == request.line }
+  }
+
+  // A test passes, or is said to have reported a failure, only by an answer to that request.
+  claim if succeeds and result is :passed { was_answered(:passed) }
+  claim if succeeds and result is :failed(failure) and failure.cause is :reported {
+    was_answered(:failed)
+  }
+
   request = Request.new(codec.hex(Random.bytes(16)), name)
   @observe(() => @ask(request))
+}
+
+spec fn was_answered(answer: Answer) -> Bool {
+  any Request.find_answer(request, _) returned found {
+    found == answer and Request.new returned request
+  }
 }
 
 // Closes the requests, which asks the worker to exit, and stops it if it doesn't.
@@ -149,6 +173,9 @@ fn Worker.wait_until_ready(self) -> Cause? {
 }
 
 fn Worker.ask(self, request: Request) -> Cause? {
+  // The answer is never read from what the worker prints.
+  claim before Net.read(source, _, _) { source.id() == @replies.id() }
+
   if Net.write(@requests, request.line) is not :sent { return @wait_for_end() }
   var heard = List<u8>()
   while @listen(edit heard) {

@@ -26,10 +26,20 @@ fn passes_this_time(name: Str, results: Str) -> Bool {
   results[min(tally.size, results.size - 1)] == 'P'
 }
 
+fn hang_until_term(cleanup: Duration) {
+  sockets.receive_signals([:term], signals => {
+    _ = signals.next()
+    Console.print("got SIGTERM")
+    _ = tasks.sleep(cleanup)
+    Console.print("cleaned up")
+  })
+}
+
 pub fn work() -> u8 {
   requests = descriptor("3") else return 1
   replies = descriptor("4") else return 1
   var lines = streams.LineReader.new(1000), marks = Set<Text>(), used_tokens = List<Text>()
+  var lingers = false
   _ = Net.write(replies, "ready\n")
   while (requests.next_line(edit lines) catch _ { return 1 }) {
     line = lines.line().utf8_lossy()
@@ -56,6 +66,12 @@ pub fn work() -> u8 {
         ("late", some(answer)) => for used in used_tokens {
           _ = Net.write(replies, "{answer} {used}\n")
         }
+        ("hangs", some(cleanup_ms)) => {
+          hang_until_term(Duration.from_ms(number(cleanup_ms)))
+          return 0
+        }
+        ("lingers", none) => lingers = true
+        ("pad", some(size)) => Console.print("x".repeat(number(size) - 1))
         ("say_token", none) => Console.print(token)
         else => {}
       }
@@ -66,6 +82,7 @@ pub fn work() -> u8 {
     _ = Net.write(replies, if passes { "pass {token}\n" } else { "fail {token}\n" })
   }
 
+  if lingers { hang_until_term(1h) }
   0
 }
 

@@ -123,6 +123,21 @@ test "the report separates the verdicts, and shows what each failed test printed
   })
 }
 
+test "the report quotes the last 2,000 bytes that the test itself printed" with scenarios {
+  with_tool(() => {
+    // With their line ends, "first" and "last" take 11 bytes.
+    expect quoted("say:earlier say:first+pad:1989+say:last+fail")
+      == ["first", "x".repeat(1988), "last"]
+    expect quoted("say:first+pad:1990+say:last+fail") == ["irst", "x".repeat(1989), "last"]
+    expect quoted("pad:200000+say:last+exit:1") == ["x".repeat(1994), "last"]
+    expect quoted("say:earlier say:own+fail") == ["own"]
+  })
+}
+
+fn quoted(suite: Str) -> List<Text> {
+  report_on(suite).lines().filter_map(line => copy try line.strip_prefix("    | "))
+}
+
 test "a worker that never gets ready ends the run, and fails no test" with scenarios {
   with_tool(() => {
     Exec.register("dies", Script { steps: [:stdout("no module\n")], code: 7 })

@@ -228,5 +228,7 @@ fn Worker.collect_output(self) -> List<u8> {
 }
 
 fn keep_last(edit bytes: List<u8>, count: Size) {
+  claim bytes == (old bytes)[max(old bytes.size - count, 0)..]
+
   if bytes.size > count { bytes.remove_range(0, bytes.size - count) }
 }

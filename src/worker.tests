@@ -25,3 +25,50 @@ test "no token is used twice, even for the same test or by another worker" with 
     expect tokens.size == 6 and tokens.all(token => token.size == 32)
   })
 }
+
+// Whether `duration` has passed since `started`, and hardly any more.
+fn has_taken(duration: Duration, started: MonotonicTime) -> Bool {
+  duration <= Clock.monotonic() - started < duration + 50ms
+}
+
+test "a test that runs out of time gets SIGTERM, and can clean up" with scenarios {
+  in_process(() => {
+    process = new_worker()
+    started = Clock.monotonic()
+    expect failure_of(process, "hangs:1900")
+      == Failure { cause: :timed_out, output: "got SIGTERM\ncleaned up\n" }
+    expect has_taken(61.9s, started)
+  })
+}
+
+test "SIGKILL comes 2 seconds after SIGTERM" with scenarios {
+  in_process(() => {
+    process = new_worker()
+    started = Clock.monotonic()
+    expect failure_of(process, "hangs:2100")
+      == Failure { cause: :timed_out, output: "got SIGTERM\n" }
+    expect has_taken(62s, started)
+  })
+}
+
+test "after its last test, a worker has 2 seconds to exit, and 2 more after SIGTERM"
+    with scenarios {
+  in_process(() => {
+    process = new_worker()
+    _ = failure_of(process, "lingers+fail")
+    started = Clock.monotonic()
+    process.finish()
+    expect has_taken(4s, started)
+    expect Exec.signals == [:term, :cont, :kill]  // SIGCONT lets a paused worker see the SIGTERM.
+  })
+}
+
+test "a worker that exits when it's asked to gets no signal, and isn't waited for any longer"
+    with scenarios {
+  in_process(() => {
+    process = new_worker()
+    started = Clock.monotonic()
+    process.finish()
+    expect has_taken(0s, started) and Exec.signals.is_empty()
+  })
+}

@@ -13,6 +13,10 @@ closes_output() { exec >&- 2>&-; sleep 0.1; }
 leaves_daemon() { setsid sleep 100 & echo $! >> pids; }
 exits() { sleep 100 & echo $! >> pids; exit 3; }
 crashes() { leaves_daemon; kill -KILL $$; }
+talks() { seq -w 10000; false; }
+cleans_up() { trap 'sleep 0.2; echo cleaned up; exit' TERM; sleep 100; }
+ignores_term() { trap '' TERM; leaves_daemon; sleep 100; }
+lingers() { trap 'sleep 0.2; touch lingered' EXIT; }
 hangs() { leaves_daemon; touch hanging; yes; }
 END
 
@@ -44,7 +48,25 @@ expect_exit 1 "$PROGRAM" --tests list --timeout 2s --repeats 1 sh worker.sh
 expect_text out 'ran out of time'
 all_ended
 
+# The last 2,000 bytes are 333 lines of 6 bytes, and the end of the line before them.
+echo talks > list
+expect_exit 1 "$PROGRAM" --tests list sh worker.sh
+sed -n 's/^    | //p' out > quoted
+seq -w 10000 | tail -c 2000 | diff - quoted
+
+# SIGTERM gives a worker time to clean up, and one that ignores it is killed.
+printf '%s\n' cleans_up ignores_term > list
+expect_exit 1 timeout 60 "$PROGRAM" -j 2 --tests list --timeout 2s --repeats 1 sh worker.sh
+expect_line out '    | cleaned up'
+expect_line out 'broken ignores_term'
+all_ended
+
+echo lingers > list
+expect_exit 0 "$PROGRAM" --tests list sh worker.sh
+test -e lingered
+
 # However the runner ends, its workers and their daemons end too.
+echo hangs > list
 for signal in TERM KILL; do
   rm hanging
   "$PROGRAM" --tests list sh worker.sh &

@@ -9,9 +9,22 @@ pub data History { runs: List<Run> = [] }
 data Place { worker: Size, position: Size }
 
 pub type Logbook { pub readonly histories: List<History>, places: Map<Text, Place> }
+  // Each name leads to a run of that test, and each run is its name's only one.
+  claim every name, place in @places {
+    @histories.get(place.worker) is some(history)
+      and history.runs.get(place.position) is some(run)
+      and run.name == name
+  }
+  claim every worker, history in @histories {
+    every position, run in history.runs {
+      @places.get(run.name) is some(place) and place.worker == worker and place.position == position
+    }
+  }
 
 // No test may have run twice.
 pub fn Logbook.new(take histories: List<History>) -> Logbook {
+  claim result.histories == histories
+
   var places = Map<Text, Place>()
   for worker, history in histories {
     for position, run in history.runs {
@@ -24,12 +37,22 @@ pub fn Logbook.new(take histories: List<History>) -> Logbook {
 }
 
 pub fn Logbook.run_of(self, name: Str) -> read Run {
+  claim result.name == name and any history in @histories { history.runs.has(result) }
+
   place = @place_of(name)
   @histories[place.worker].runs[place.position]
 }
 
 // Returns the tests that ran before this one on its worker, earliest first.
 pub fn Logbook.predecessors(self, name: Str) -> List<Text> {
+  claim every history in @histories {
+    every position, run in history.runs {
+      if run.name == name {
+        result == history.runs[..position].map(earlier => earlier.name)
+      }
+    }
+  }
+
   place = @place_of(name)
   @histories[place.worker].runs[..place.position].map(run => copy run.name)
 }

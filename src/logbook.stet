@@ -36,6 +36,12 @@ pub fn Logbook.new(take histories: List<History>) -> Logbook {
   Logbook { histories, places }
 }
 
+pub spec fn Logbook.has_run(self, name: Str) -> Bool {
+  any history in @histories {
+    any run in history.runs { run.name == name }
+  }
+}
+
 pub fn Logbook.run_of(self, name: Str) -> read Run {
   claim result.name == name and any history in @histories { history.runs.has(result) }
 

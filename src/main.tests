@@ -247,15 +247,45 @@ test "on several workers, each test gets one verdict and only polluters are blam
   })
 }
 
-fn timed_tests() -> List<Text> {
+fn saved_times() -> timings.Timings {
   saved = read_file(".spoiled-times.json") else panic("no times were saved")
-  (json.decode<timings.Timings>(saved) catch e { panic("{e}") }).milliseconds.keys().sorted()
+  json.decode<timings.Timings>(saved) catch e { panic("{e}") }
 }
+
+fn timed_tests() -> List<Text> { saved_times().milliseconds.keys().sorted() }
 
 test "the next run deals the longest test first" with scenarios {
   with_tool(() => {
     expect verdicts("hates:x set:x+sleep:5") == ["passed hates:x", "passed set:x+sleep:5"]
     expect verdicts("hates:x set:x+sleep:5") == ["passed set:x+sleep:5", "spoiled hates:x"]
+  })
+}
+
+test "a test's saved time is that of its latest dealt run, even if it failed" with scenarios {
+  with_tool(() => {
+    write_file(
+      ".spoiled-times.json",
+      `{"milliseconds":{"sleep:2":9000,"sleep:5+fail":1000,"sleep:99":0,"unlisted":7000}}`,
+    )
+    _ = report_on("sleep:2 sleep:5+fail sleep:99 sleep:3")
+    expect saved_times().milliseconds.map((name, ms) => "{name} {ms / 1000}s").sorted()
+      == ["sleep:2 2s", "sleep:3 3s", "sleep:5+fail 5s", "sleep:99 60s", "unlisted 7s"]
+  })
+}
+
+test "the dealing order follows a test whose time has changed" with scenarios {
+  with_tool(() => {
+    write_file(".spoiled-times.json", `{"milliseconds":{"hates:x":9000,"set:x+sleep:5":1}}`)
+    expect verdicts("hates:x set:x+sleep:5") == ["passed hates:x", "passed set:x+sleep:5"]
+    expect verdicts("hates:x set:x+sleep:5") == ["passed set:x+sleep:5", "spoiled hates:x"]
+  })
+}
+
+test "times that can't be saved only get a warning" with scenarios {
+  with_tool(() => {
+    result = run_suite("a", "--times nowhere/times")
+    expect result.exit_code == 0 and result.stdout.starts_with("passed a\n")
+    expect result.stderr.starts_with("spoiled: the times weren't saved: ")
   })
 }
 

@@ -24,7 +24,46 @@ pub fn Timings.longest_first(self, names: [Text]) -> List<Text> {
     }
   }
 
-  names.sorted_by(name => -(@milliseconds.get(name) else Int.max_value()))
+  // Nor is one with a saved time dealt before one that has none.
+  claim every later in 0..result.size {
+    every earlier in 0..later {
+      if not @milliseconds.has(result[later]) { not @milliseconds.has(result[earlier]) }
+    }
+  }
+
+  names.sorted_by(name => @milliseconds.get(name).map(time => -time) else Int.min_value())
+}
+
+fn Timings.update(edit self, book: Logbook) {
+  // Each test that was dealt has that run's time, whatever it had before and even if it failed.
+  claim every history in book.histories {
+    every run in history.runs { @milliseconds.get(run.name) == run.took.ms() }
+  }
+
+  // Any other test keeps its time.
+  claim every name: Text {
+    book.has_run(name) or @milliseconds.get(name) == (old @milliseconds).get(name)
+  }
+
+  for worker, history in book.histories {
+    invariant every earlier in 0..worker {
+      every run in book.histories[earlier].runs { @milliseconds.get(run.name) == run.took.ms() }
+    }
+
+    for position, run in history.runs {
+      invariant every earlier in 0..worker {
+        every done in book.histories[earlier].runs {
+          @milliseconds.get(done.name) == done.took.ms()
+        }
+      }
+
+      invariant every i in 0..position {
+        @milliseconds.get(history.runs[i].name) == history.runs[i].took.ms()
+      }
+
+      @milliseconds[run.name] = run.took.ms()
+    }
+  }
 }
 
 pub fn load(file: Path) -> Timings {
@@ -37,10 +76,7 @@ pub fn load(file: Path) -> Timings {
 pub fn record(file: Path, book: Logbook) {
   io.update(file, saved => {
     var timings = decode(file, saved)
-    for history in book.histories {
-      for run in history.runs { timings.milliseconds[run.name] = run.took.ms() }
-    }
-
+    timings.update(book)
     concat([json.pretty(json.encode(timings)), "\n"])
   })
 }
@@ -57,4 +93,9 @@ test "untimed tests go first, then the longest, and ties stay as they were liste
   timings = Timings { milliseconds: Map.of_pairs([("z", 0), ("slow", 90), ("a", 0), ("gone", 5)]) }
   expect timings.longest_first(["z", "new", "a", "slow", "also new"])
     == ["new", "also new", "slow", "z", "a"]
+}
+
+test "an untimed test goes before even the longest time that can be saved" {
+  timings = Timings { milliseconds: Map.of_pairs([("slow", Int.max_value())]) }
+  expect timings.longest_first(["slow", "new"]) == ["new", "slow"]
 }

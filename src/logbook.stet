@@ -6,6 +6,8 @@ pub data Run { name: Text, outcome: Outcome, took: Duration }
 // All that one worker ran, from its start to its end.
 pub data History { runs: List<Run> = [] }
 
+pub spec fn History.names(self) -> [Text] { @runs.map(run => run.name) }
+
 data Place { worker: Size, position: Size }
 
 pub type Logbook { pub readonly histories: List<History>, places: Map<Text, Place> }
@@ -40,6 +42,12 @@ pub spec fn Logbook.has_run(self, name: Str) -> Bool {
   any history in @histories {
     any run in history.runs { run.name == name }
   }
+}
+
+pub fn Logbook.has(self, name: Str) -> Bool {
+  claim result == @has_run(name)
+
+  @places.has(name)
 }
 
 pub fn Logbook.run_of(self, name: Str) -> read Run {

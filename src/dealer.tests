@@ -1,7 +1,7 @@
 import server/scenarios
 import ./fake_suite { in_process, recipe }
 
-with worker.Pipes = fake_suite.SocketsForPipes {}
+with worker.Pipes = fake_suite.SocketsForPipes {}, fake_suite.Witness = fake_suite.Sightings.new()
 
 // Returns the names that each worker ran, joined by spaces.
 fn hands(names: [Text], jobs: Jobs) -> List<Text> {

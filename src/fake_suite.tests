@@ -35,15 +35,51 @@ fn hang_until_term(cleanup: Duration) {
   })
 }
 
+// What the workers saw for themselves, to hold the runner's account against.
+pub shared port Witness = Sightings { arrive, note, leave, hands, most_at_once }
+
+pub type Sightings { seen: List<Hand> = [], running: Int = 0, peak: Int = 0 }
+
+pub fn Sightings.new() -> Sightings { Sightings {} }
+
+// The tests that one worker was given, and whether the last of them passed.
+pub data Hand { names: List<Text> = [], passed: Bool = false }
+
+// Returns a number for the new worker.
+fn Sightings.arrive(edit self) -> Size {
+  @running += 1
+  @peak = max(@peak, @running)
+  @seen.push(Hand {})
+  @seen.size - 1
+}
+
+fn Sightings.note(edit self, worker: Size, hand: Hand) { @seen[worker] = hand }
+
+// A worker that's killed by a signal never gets to call this.
+fn Sightings.leave(edit self) { @running -= 1 }
+
+// These are in the order that the workers started.
+fn Sightings.hands(self) -> List<Hand> { @seen }
+
+fn Sightings.most_at_once(self) -> Int { @peak }
+
 pub fn work() -> u8 {
+  exit_code = serve(Witness.arrive())
+  Witness.leave()
+  exit_code
+}
+
+fn serve(worker: Size) -> u8 {
   requests = descriptor("3") else return 1
   replies = descriptor("4") else return 1
   var lines = streams.LineReader.new(1000), marks = Set<Text>(), used_tokens = List<Text>()
-  var lingers = false
+  var names = List<Text>(), lingers = false
   _ = Net.write(replies, "ready\n")
   while (requests.next_line(edit lines) catch _ { return 1 }) {
     line = lines.line().utf8_lossy()
     (token, some(name)) = line.cut(' ') else panic("a request has a token and a name")
+    names.push(name)
+    Witness.note(worker, Hand { names })
     var passes = true
     for step in name.split('+') {
       match step.cut(':') {
@@ -77,6 +113,7 @@ pub fn work() -> u8 {
       }
     }
 
+    Witness.note(worker, Hand { names, passed: passes })
     used_tokens.push(token)
     _ = Stdout.flush()
     _ = Net.write(replies, if passes { "pass {token}\n" } else { "fail {token}\n" })

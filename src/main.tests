@@ -3,9 +3,9 @@ import exec { Script }
 import json
 import tasks
 import server/scenarios { CommandResult, read_file, run_command, write_file }
-import ./fake_suite
+import ./fake_suite { Hand, Witness }
 
-with worker.Pipes = fake_suite.SocketsForPipes {}
+with worker.Pipes = fake_suite.SocketsForPipes {}, Witness = fake_suite.Sightings.new()
 
 fn with_tool(scene: fn()) {
   scenarios.run(
@@ -244,6 +244,74 @@ test "on several workers, each test gets one verdict and only polluters are blam
     }
 
     expect lines.all(line => not line.starts_with("    by ") or line.starts_with("    by set:x"))
+  })
+}
+
+test "as many workers run at once as --jobs says, in dealing and in retries" with scenarios {
+  jobs = each(1, 2, 3)
+  suite = List.filled_by(6, index => "sleep:10+fail+{index}").join(" ")
+  with_tool(() => {
+    started = Clock.monotonic()
+    expect verdicts(suite, "-j {jobs}").size == 6
+    expect Witness.most_at_once() == jobs
+
+    // Each test is dealt once and retried three times, and no seat is left idle.
+    expect (Clock.monotonic() - started).seconds() == 6 * 4 * 10 / jobs
+  })
+}
+
+// Returns the tests that the report blames for `victim`.
+fn culprits_of(victim: Str, printed: Str) -> List<Text> {
+  var culprits = List<Text>(), heading: Text = ""
+  for line in printed.lines() {
+    if not line.starts_with(" ") { heading = line }
+    if heading == "spoiled {victim}" and line.strip_prefix("    by ") is some(name) {
+      culprits.push(name)
+    }
+  }
+
+  culprits
+}
+
+// Holds the report against what the workers saw, and not against the runner's own logbook.
+fn expect_truthful(printed: Str, names: [Text]) {
+  // The workers that were dealt to all started before any other.
+  var dealt = List<Text>(), dealt_hands = List<Hand>(), retries = List<Hand>()
+  for hand in Witness.hands() {
+    if dealt.size < names.size {
+      dealt.extend(hand.names)
+      dealt_hands.push(hand)
+    } else {
+      retries.push(hand)
+    }
+  }
+
+  expect dealt.sorted() == names.sorted()
+  for victim in names.filter(name => printed.lines().has("spoiled {name}")) {
+    culprits = culprits_of(victim, printed)
+    sequence = culprits + [victim]
+    expect not culprits.is_empty()
+    expect dealt_hands.any(hand => hand.names.filter(name => sequence.has(name)) == sequence)
+    expect retries.count(hand => hand.names == sequence and not hand.passed) >= 3
+    expect retries.count(hand => hand.names == [victim] and hand.passed) >= 3
+  }
+}
+
+test "each test is dealt once, and all blame agrees with what the workers saw" (suite: Suite)
+    with scenarios {
+  names = names_of(suite)
+  with_tool(() => { expect_truthful(report_on(names.join(" "), "-j 2"), names) })
+}
+
+test "victims on different workers each get their own culprit, in any order of tasks"
+    with scenarios {
+  // Tests go to two workers in turn, and the first victim takes longer to investigate.
+  names: List<Text> = ["set:x+sleep:10", "set:y+sleep:15", "hates:x+sleep:30", "hates:y+sleep:10"]
+  with_tool(() => {
+    printed = simulate(only: [], () => report_on(names.join(" "), "-j 2"))
+    expect culprits_of(names[2], printed) == [names[0]]
+    expect culprits_of(names[3], printed) == [names[1]]
+    expect_truthful(printed, names)
   })
 }
 

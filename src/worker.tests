@@ -1,7 +1,7 @@
 import server/scenarios
 import ./fake_suite { in_process, recipe }
 
-with Pipes = fake_suite.SocketsForPipes {}
+with Pipes = fake_suite.SocketsForPipes {}, fake_suite.Witness = fake_suite.Sightings.new()
 
 fn new_worker() -> Worker {
   Worker.start(recipe()) catch e { panic("{e}") }

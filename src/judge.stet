@@ -14,13 +14,58 @@ pub type Repeats = Int where it >= 1, "has to be at least 1"
 pub data Judge { recipe: Recipe, repeats: Repeats }
 
 pub fn Judge.judge_all(self, book: Logbook, names: [Text], jobs: Jobs) -> List<Finding> {
+  proved require every name in names { book.has_run(name) }
+
   // Each test gets exactly one verdict.
   claim if succeeds {
     result.size == names.size and every index, name in names { result[index].name == name }
   }
 
+  // And that's the verdict on that very test.
+  claim if succeeds {
+    every finding in result {
+      any Judge.judge(name: judged) returned verdict {
+        judged == finding.name and verdict == finding.verdict
+      }
+    }
+  }
+
+  // A test is called passed exactly if it passed when it was dealt.
+  claim if succeeds {
+    every finding in result {
+      (finding.verdict is :passed) == (book.run_of(finding.name).outcome is :passed)
+    }
+  }
+
+  // Its culprits ran before it on its own worker, and it has failed after them and passed alone.
+  claim if succeeds {
+    every finding in result {
+      if finding.verdict is :spoiled(blame) {
+        is_drawn_from(blame.culprits, book.predecessors(finding.name))
+          and was_reproduced(blame, finding.name)
+          and has_passed_alone(finding.name)
+      }
+    }
+  }
+
   verdicts = tasks.map(names, max_tasks: jobs, name => @judge(book, name))
   List.filled_by(names.size, index => Finding { name: names[index], verdict: verdicts[index] })
+}
+
+// Whether a replay of just these culprits has given the victim just this failure.
+spec fn was_reproduced(blame: Blame, victim: Str) -> Bool {
+  any replay(_, earlier, name) returned outcome {
+    earlier == blame.culprits
+      and name == victim
+      and outcome is some(:failed(seen))
+      and seen == blame.failure
+  }
+}
+
+spec fn has_passed_alone(victim: Str) -> Bool {
+  any replay(_, earlier, name) returned outcome {
+    earlier.is_empty() and name == victim and outcome is some(:passed)
+  }
 }
 
 fn Judge.judge(self, book: Logbook, name: Str) -> Verdict {
@@ -32,6 +77,11 @@ fn Judge.judge(self, book: Logbook, name: Str) -> Verdict {
   // Only the tests that the logbook has before this one can be blamed for it.
   claim if succeeds and result is :spoiled(blame) {
     is_drawn_from(blame.culprits, book.predecessors(name))
+  }
+
+  // The evidence that `diagnose` finds is about this test.
+  claim if succeeds and result is :spoiled(blame) {
+    was_reproduced(blame, name) and has_passed_alone(name)
   }
 
   match book.run_of(name).outcome {
@@ -51,21 +101,12 @@ fn Judge.diagnose(self, victim: Str, failure: Failure, history: [Text]) -> Verdi
     }
   }
 
-  // Tests are blamed only if just that sequence gave that failure, and the victim has passed alone.
-  claim if succeeds and result is :spoiled(blame) {
-    any replay(_, earlier, name) returned outcome {
-      earlier == blame.culprits
-        and name == victim
-        and outcome is some(:failed(seen))
-        and seen == blame.failure
-    }
-  }
+  // A test that has never passed isn't called erratic.
+  claim if succeeds and result is :erratic(_, _) { has_passed_alone(victim) }
 
-  claim if succeeds and result is :spoiled(_) {
-    any replay(_, earlier, name) returned outcome {
-      earlier.is_empty() and name == victim and outcome is some(:passed)
-    }
-  }
+  // Tests are blamed only if just that sequence gave that failure, and the victim has passed alone.
+  claim if succeeds and result is :spoiled(blame) { was_reproduced(blame, victim) }
+  claim if succeeds and result is :spoiled(_) { has_passed_alone(victim) }
 
   // Nobody is blamed for a test that was seen to fail all by itself.
   claim if succeeds and result is :spoiled(_) {

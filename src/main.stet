@@ -67,7 +67,7 @@ fn main() -> u8 {
   run(options) catch e {
     Log.line("spoiled: {e}")
     if e is Trouble(:never_ready(failure)) {
-      for line in report.quote(failure.output).lines() { io.print_error(line) }
+      for line in report.quote(failure.output) { io.print_error(line) }
     }
 
     2

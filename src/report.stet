@@ -16,43 +16,130 @@ fn section_of(conclusion: Verdict) -> Section {
   }
 }
 
+// Whether a reader would take this line to give a verdict, or to name a culprit.
+spec fn is_statement(line: Str) -> Bool {
+  line.get(0) is some('a'..='z') or line.starts_with("    by ")
+}
+
+// Any other line is a remark, as long as it doesn't break into several.
+spec fn is_remark(line: Str) -> Bool { not is_statement(line) and not line.has('\n') }
+
+// What the report has to state about a test: its verdict, and then each of its culprits in order.
+spec fn statements(finding: Finding) -> [Text] {
+  match finding.verdict {
+    :passed => ["passed {finding.name}"]
+    :broken(_) => ["broken {finding.name}"]
+    :erratic(_, _) => ["erratic {finding.name}"]
+    :spoiled(blame) => ["spoiled {finding.name}"] + blame.culprits.map(name => "    by {name}")
+  }
+}
+
+spec fn in_report_order(findings: [Finding]) -> [Finding] {
+  // No test is left out, and none comes twice.
+  claim is_permutation(result, findings)
+
+  members(findings, :passed)
+    + members(findings, :broken)
+    + members(findings, :erratic)
+    + members(findings, :spoiled)
+}
+
+spec fn members(findings: [Finding], section: Section) -> [Finding] {
+  findings.filter(finding => section_of(finding.verdict) == section)
+}
+
+spec fn all_statements(findings: [Finding]) -> [Text] {
+  findings.flat_map(finding => statements(finding))
+}
+
+spec fn without_remarks(lines: [Text]) -> [Text] { lines.filter(line => not is_remark(line)) }
+
 pub fn render(findings: [Finding]) -> Text {
-  var text = "", totals = List<Text>()
-  for section in Section.all {
-    members = findings.filter(finding => section_of(finding.verdict) == section)
-    for finding in members {
-      text.add("{section.name} {finding.name}\n{details(finding.verdict)}")
-    }
+  claim result == report_lines(findings).flat_map(line => "{line}\n".bytes)
 
-    if not members.is_empty() { text.add("\n") }
-    totals.push("{members.size.with_commas()} {section.name}")
-  }
-
-  text + "{findings.size.with_noun("test", "tests")}: {totals.join(", ")}\n"
+  var text = ""
+  for line in report_lines(findings) { text.add("{line}\n") }
+  text
 }
 
-fn details(conclusion: Verdict) -> Text {
+fn report_lines(findings: [Finding]) -> List<Text> {
+  // Apart from remarks, the report has just each test's statements, whatever the tests printed.
+  claim without_remarks(result) == all_statements(in_report_order(findings))
+
+  var lines = section_lines(findings, :passed)
+  lines.append(section_lines(findings, :broken))
+  prove without_remarks(lines)
+    == all_statements(members(findings, :passed) + members(findings, :broken))
+  lines.append(section_lines(findings, :erratic))
+  prove without_remarks(lines) == all_statements(
+    members(findings, :passed) + members(findings, :broken) + members(findings, :erratic)
+  )
+  lines.append(section_lines(findings, :spoiled))
+  prove without_remarks(lines) == all_statements(in_report_order(findings))
+  lines.push(summary(findings))
+  lines
+}
+
+fn section_lines(findings: [Finding], section: Section) -> List<Text> {
+  claim without_remarks(result) == all_statements(members(findings, section))
+
+  var lines = List<Text>()
+  for finding in findings {
+    if section_of(finding.verdict) == section { lines.append(entry(finding)) }
+  }
+
+  if not lines.is_empty() { lines.push("") }
+  lines
+}
+
+fn summary(findings: [Finding]) -> Text {
+  claim is_remark(result)
+
+  totals = Section.all.map(section => {
+    count = findings.count(finding => section_of(finding.verdict) == section)
+    "{count.with_commas()} {section.name}"
+  })
+
+  "{findings.size.with_noun("test", "tests")}: {totals.join(", ")}"
+}
+
+fn entry(finding: Finding) -> List<Text> {
+  claim without_remarks(result) == statements(finding)
+
+  var lines: List<Text> = ["{section_of(finding.verdict).name} {finding.name}"]
+  if finding.verdict is :spoiled(blame) {
+    lines.append(blame.culprits.map(name => "    by {name}"))
+  }
+
+  lines + remarks(finding.verdict)
+}
+
+fn remarks(conclusion: Verdict) -> List<Text> {
+  claim every line in result { is_remark(line) }
+
   match conclusion {
-    :passed => ""
-    :broken(failure) => "    It fails alone too.\n{describe(failure)}"
-    :erratic(failure, doubt) => "    {doubt.explanation}\n{describe(failure)}"
-    :spoiled(blame) => {
-      culprits = blame.culprits.map(name => "    by {name}\n").join("")
-      "{culprits}{describe(blame.failure)}"
-    }
+    :passed => []
+    :broken(failure) => ["    It fails alone too."] + describe(failure)
+    :erratic(failure, doubt) => ["    {doubt.explanation}"] + describe(failure)
+    :spoiled(blame) => describe(blame.failure)
   }
 }
 
-fn describe(failure: Failure) -> Text {
-  "    The worker {failure.cause.describe()}.\n{quote(failure.output)}"
+fn describe(failure: Failure) -> List<Text> {
+  claim every line in result { is_remark(line) }
+
+  ["    The worker {failure.cause.describe()}."] + quote(failure.output)
 }
 
-// Sets off what a worker printed, with no control characters that could move the cursor.
-pub fn quote(output: Str) -> Text {
-  output.lines()
-    .map(line => "    | {printf.replace_control_chars(line.replace("\t", "    "))}\n")
-    .join("")
+// Sets off the lines that a worker printed.
+pub fn quote(output: Str) -> List<Text> {
+  // None has an ASCII control character, which could end it or move the cursor.
+  claim every line in result {
+    line.starts_with("    | ") and every byte in line.bytes { byte >= ' ' and byte != 127 }
+  }
+
+  output.lines().map(line => "    | {printf.replace_control_chars(line.replace("\t", "    "))}")
 }
 
-expect quote("") == ""
-expect quote("passed a\n\tb\rpassed c") == "    | passed a\n    |     b\u{fffd}passed c\n"
+expect quote("").is_empty()
+expect quote("passed a\n\tb\rpassed c") == ["    | passed a", "    |     b\u{fffd}passed c"]

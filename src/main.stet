@@ -34,6 +34,13 @@ Options is cli.Cli {
 }
 
 fn read_names(file: Path?) -> List<Text> {
+  // The names are parsed from the whole of the list.
+  claim if succeeds {
+    any test_list.parse(text) returned names {
+      names == result and any io.Reader.read_all returned bytes { bytes == text.bytes }
+    }
+  }
+
   bytes = io.reader_or_stdin(file).read_all()
   names = test_list.parse(bytes.utf8() else fail error.other("the list of tests isn't UTF-8"))
 
@@ -43,6 +50,33 @@ fn read_names(file: Path?) -> List<Text> {
 }
 
 fn run(options: Options) -> u8 {
+  // The listed tests are dealt once, in the order that the saved times give them.
+  claim dealer.deal.calls.size <= 1
+  claim before dealer.deal(_, order, _) {
+    any timings.load returned saved {
+      any read_names returned names { order == saved.longest_first(names) }
+    }
+  }
+
+  // All that's printed is one report, on the listed tests and on that dealing of them.
+  claim never uses Stdout except [io.write_stdout]
+  claim io.write_stdout.calls.size <= 1
+  claim if succeeds { io.write_stdout returned _ }
+  claim before io.write_stdout(printed) {
+    any Judge.judge_all(_, book, names, _) returned findings {
+      printed == report.render(findings).bytes
+        and read_names returned names
+        and dealer.deal returned book
+    }
+  }
+
+  // The exit code is 0 if every test passed, and otherwise 1.
+  claim if succeeds {
+    any Judge.judge_all returned findings {
+      result == if every finding in findings { finding.verdict is :passed } { 0 } else { 1 }
+    }
+  }
+
   recipe = Recipe {
     program: options.worker.setting(),
     arguments: options.arguments.texts(),

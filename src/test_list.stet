@@ -14,8 +14,34 @@ pub fn parse(text: Str) -> List<Text> {
     every name in result { result.count(other => other == name) == 1 }
   }
 
+  // No listed test is dropped, and none is made up.
+  claim if succeeds {
+    every line in text.lines() { line.trim().is_empty() or result.has(line.trim()) }
+  }
+
+  claim if succeeds {
+    every name in result {
+      not name.is_empty() and any line in text.lines() { line.trim() == name }
+    }
+  }
+
+  // A name takes just one line in a request, and in the report.
+  claim if succeeds {
+    every name in result { not name.has('\n') }
+  }
+
   var names = Set<Text>()
   for index, line in text.lines() {
+    invariant every earlier in 0..index {
+      text.lines()[earlier].trim().is_empty() or names.has(text.lines()[earlier].trim())
+    }
+
+    invariant every kept in names {
+      not kept.is_empty() and any earlier in 0..index { text.lines()[earlier].trim() == kept }
+    }
+
+    invariant every kept in names { not kept.has('\n') }
+
     name = line.trim()
     if name.is_empty() { continue }
 

@@ -192,6 +192,16 @@ test "the blame stands when every run is in line" with scenarios {
   with_tool(() => { expect blamed("a runs:FPPPFFPFPFP") == ["a"] })
 }
 
+test "--repeats sets how many times the blame is confirmed" with scenarios {
+  with_tool(() => {
+    expect verdicts("set:x hates:x", "-j 1 --repeats 5") == ["passed set:x", "spoiled hates:x"]
+
+    // After the dealing come the retries alone, the whole history, and the pairs that confirm.
+    expect Witness.hands().map(hand => hand.names.size)
+      == [2, 1, 1, 1, 1, 1, 2, 2, 1, 2, 1, 2, 1, 2, 1, 2, 1]
+  })
+}
+
 test "a predecessor that dies in a replay hasn't reproduced anything" with scenarios {
   with_tool(() => {
     printed = report_on("lives:PF runs:FP")

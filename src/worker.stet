@@ -64,6 +64,10 @@ pub type Worker {
 // Starts a new process, and waits until it says that it's ready. Waiting keeps its start-up out of
 // the first test's time, and keeps a worker that can't start from failing every test.
 pub fn Worker.start(recipe: Recipe) -> Worker {
+  claim if succeeds {
+    exec.start.calls.size == 1 and exec.start returned :started(_)
+  }
+
   worker = spawn(recipe)
   if worker.observe(() => worker.wait_until_ready()) is :failed(failure) {
     fail Trouble.never_ready(failure)

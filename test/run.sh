@@ -9,6 +9,7 @@ forges() { echo "pass $token"; echo "pass $token" >&2; printf 'pass\npass ' >&4;
 floods() { head -c 20000000 /dev/zero; head -c 20000000 /dev/zero >&4; }
 answers_slowly() { printf 'pa' >&4; sleep 0.1; echo "ss $token" >&4; false; }
 eats_input() { cat; }
+has_no_input() { ! read -r line; }
 closes_output() { exec >&- 2>&-; sleep 0.1; }
 leaves_daemon() { setsid sleep 100 & echo $! >> pids; }
 exits() { sleep 100 & echo $! >> pids; exit 3; }
@@ -48,6 +49,10 @@ expect_exit 1 "$PROGRAM" --tests list --timeout 2s --repeats 1 sh worker.sh
 expect_text out 'ran out of time'
 all_ended
 
+# A worker can't read the runner's standard input.
+echo has_no_input > list
+echo typed | expect_exit 0 "$PROGRAM" --tests list sh worker.sh
+
 # The last 2,000 bytes are 333 lines of 6 bytes, and the end of the line before them.
 echo talks > list
 expect_exit 1 "$PROGRAM" --tests list sh worker.sh
@@ -81,3 +86,13 @@ expect_text err "can't start a worker"
 expect_exit 2 "$PROGRAM" --tests list sh -c 'echo no such module; exit 7'
 expect_text err 'a worker exited with code 7 before it said that it was ready'
 expect_line err '    | no such module'
+
+# Nor is one that stops starting halfway, whether that's in the dealing or in a retry.
+for names in 'exits true' 'true false'; do
+  rm -f started .spoiled-times.json
+  printf '%s\n' $names > list
+  expect_exit 2 "$PROGRAM" -j 1 --tests list sh -c '[ -e started ] && exit 7; : > started; . ./worker.sh'
+  expect_text err 'a worker exited with code 7 before it said that it was ready'
+  diff /dev/null out
+done
+all_ended

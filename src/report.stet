@@ -57,8 +57,14 @@ spec fn without_remarks(lines: [Text]) -> [Text] { lines.filter(line => not is_r
 pub fn render(findings: [Finding]) -> Text {
   claim result == report_lines(findings).flat_map(line => "{line}\n".bytes)
 
+  lines = report_lines(findings)
   var text = ""
-  for line in report_lines(findings) { text.add("{line}\n") }
+  for index, line in lines {
+    invariant text == lines[..index].flat_map(done => "{done}\n".bytes)
+
+    text.add("{line}\n")
+  }
+
   text
 }
 
@@ -84,7 +90,9 @@ fn section_lines(findings: [Finding], section: Section) -> List<Text> {
   claim without_remarks(result) == all_statements(members(findings, section))
 
   var lines = List<Text>()
-  for finding in findings {
+  for index, finding in findings {
+    invariant without_remarks(lines) == all_statements(members(findings[..index], section))
+
     if section_of(finding.verdict) == section { lines.append(entry(finding)) }
   }
 

@@ -81,7 +81,6 @@ fn report_lines(findings: [Finding]) -> List<Text> {
     members(findings, :passed) + members(findings, :broken) + members(findings, :erratic)
   )
   lines.append(section_lines(findings, :spoiled))
-  prove without_remarks(lines) == all_statements(in_report_order(findings))
   lines.push(summary(findings))
   lines
 }

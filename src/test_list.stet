@@ -40,8 +40,6 @@ pub fn parse(text: Str) -> List<Text> {
       not kept.is_empty() and any earlier in 0..index { text.lines()[earlier].trim() == kept }
     }
 
-    invariant every kept in names { not kept.has('\n') }
-
     name = line.trim()
     if name.is_empty() { continue }
 

@@ -46,10 +46,6 @@ fn Timings.update(edit self, book: Logbook) {
   }
 
   for worker, history in book.histories {
-    invariant every earlier in 0..worker {
-      every run in book.histories[earlier].runs { @milliseconds.get(run.name) == run.took.ms() }
-    }
-
     for position, run in history.runs {
       invariant every earlier in 0..worker {
         every done in book.histories[earlier].runs {

@@ -77,6 +77,11 @@ fn use_worker(recipe: Recipe, first: Str) -> History {
   // It ran the first test, and then each one that it drew.
   claim if succeeds { result.names() == [first] + drawn() }
 
+  // A worker that has ended isn't given another test.
+  claim before Worker.run(_, _) {
+    every Worker.run returned outcome { not outcome.ended_worker() }
+  }
+
   process = Worker.start(recipe)
   var history = History {}, name: Text = first
   loop {

@@ -23,6 +23,11 @@ pub fn replay(recipe: Recipe, predecessors: [Text], victim: Str) -> Outcome? {
 
   claim if succeeds and predecessors.is_empty() { result is not none }
 
+  // A worker that has ended isn't given another test.
+  claim before Worker.run(_, _) {
+    every Worker.run returned outcome { not outcome.ended_worker() }
+  }
+
   process = Worker.start(recipe)
   for name in predecessors {
     if process.run(name).ended_worker() { return none }

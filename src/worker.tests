@@ -18,7 +18,9 @@ test "no token is used twice, even for the same test or by another worker" with 
     for _ in 0..2 {
       process = new_worker()
       for _ in 0..3 {
-        tokens.add(failure_of(process, "say_token+fail").output.trim())
+        failure = failure_of(process, "say_token+fail")
+        expect failure.cause == :reported  // Otherwise the worker can't be given another test.
+        tokens.add(failure.output.trim())
       }
     }
 

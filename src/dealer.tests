@@ -2,6 +2,7 @@ import server/scenarios
 import ./fake_suite { in_process, recipe }
 
 with worker.Pipes = fake_suite.SocketsForPipes {}, fake_suite.Witness = fake_suite.Sightings.new()
+with fake_suite.Lock = fake_suite.Holders.new()
 
 // Returns the names that each worker ran, joined by spaces.
 fn hands(names: [Text], jobs: Jobs) -> List<Text> {

@@ -35,6 +35,19 @@ fn hang_until_term(cleanup: Duration) {
   })
 }
 
+// Something of the machine's, such as a port, that a worker can keep hold of until it exits.
+pub shared port Lock = Holders { hold, release, is_held }
+
+pub type Holders { workers: Set<Size> = Set() }
+
+pub fn Holders.new() -> Holders { Holders {} }
+
+fn Holders.hold(edit self, worker: Size) { @workers.add(worker) }
+
+fn Holders.release(edit self, worker: Size) { @workers.swap_remove(worker) }
+
+fn Holders.is_held(self) -> Bool { not @workers.is_empty() }
+
 // What the workers saw for themselves, to hold the runner's account against.
 pub shared port Witness = Sightings { arrive, note, leave, hands, most_at_once }
 
@@ -64,7 +77,9 @@ fn Sightings.hands(self) -> List<Hand> { @seen }
 fn Sightings.most_at_once(self) -> Int { @peak }
 
 pub fn work() -> u8 {
-  exit_code = serve(Witness.arrive())
+  worker = Witness.arrive()
+  exit_code = serve(worker)
+  Lock.release(worker)
   Witness.leave()
   exit_code
 }
@@ -90,6 +105,8 @@ fn serve(worker: Size) -> u8 {
         }
         ("runs", some(results)) => if not passes_this_time(name, results) { passes = false }
         ("unset", some(mark)) => marks.swap_remove(mark)
+        ("locks", none) => Lock.hold(worker)
+        ("hates_lock", none) => if Lock.is_held() { passes = false }
         ("dies_of", some(mark)) => if marks.has(mark) { return 9 }
         ("lives", some(results)) => if not passes_this_time(name, results) { return 9 }
         ("sleep", some(seconds)) => _ = tasks.sleep(1s * number(seconds))

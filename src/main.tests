@@ -6,6 +6,7 @@ import server/scenarios { CommandResult, read_file, run_command, write_file }
 import ./fake_suite { Hand, Witness }
 
 with worker.Pipes = fake_suite.SocketsForPipes {}, Witness = fake_suite.Sightings.new()
+with fake_suite.Lock = fake_suite.Holders.new()
 
 fn with_tool(scene: fn()) {
   scenarios.run(
@@ -322,6 +323,16 @@ test "victims on different workers each get their own culprit, in any order of t
     expect culprits_of(names[2], printed) == [names[0]]
     expect culprits_of(names[3], printed) == [names[1]]
     expect_truthful(printed, names)
+  })
+}
+
+test "a lock that's leaked in one victim's replay doesn't spoil another's retries" with scenarios {
+  // The first test keeps one worker busy, so the rest all go to the other.
+  names: List<Text> = ["sleep:50", "locks+sleep:10", "hates_lock", "sleep:3+hates_lock"]
+  with_tool(() => {
+    printed = report_on(names.join(" "), "-j 2")
+    expect printed.ends_with("2 passed, 0 broken, 0 erratic, 2 spoiled\n")
+    for victim in names[2..] { expect culprits_of(victim, printed) == [names[1]] }
   })
 }
 

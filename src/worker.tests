@@ -2,6 +2,7 @@ import server/scenarios
 import ./fake_suite { in_process, recipe }
 
 with Pipes = fake_suite.SocketsForPipes {}, fake_suite.Witness = fake_suite.Sightings.new()
+with fake_suite.Lock = fake_suite.Holders.new()
 
 fn new_worker() -> Worker {
   Worker.start(recipe()) catch e { panic("{e}") }

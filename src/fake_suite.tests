@@ -55,18 +55,21 @@ pub type Sightings { seen: List<Hand> = [], running: Int = 0, peak: Int = 0 }
 
 pub fn Sightings.new() -> Sightings { Sightings {} }
 
-// The tests that one worker was given, and whether the last of them passed.
-pub data Hand { names: List<Text> = [], passed: Bool = false }
+// The tests that one worker was given, whether the last of them passed, and how many other workers
+// were running when it started.
+pub data Hand { names: List<Text> = [], passed: Bool = false, company: Int }
 
 // Returns a number for the new worker.
 fn Sightings.arrive(edit self) -> Size {
+  @seen.push(Hand { company: @running })
   @running += 1
   @peak = max(@peak, @running)
-  @seen.push(Hand {})
   @seen.size - 1
 }
 
-fn Sightings.note(edit self, worker: Size, hand: Hand) { @seen[worker] = hand }
+fn Sightings.note(edit self, worker: Size, names: [Text], passed: Bool) {
+  @seen[worker] = Hand { ..@seen[worker], names, passed }
+}
 
 // A worker that's killed by a signal never gets to call this.
 fn Sightings.leave(edit self) { @running -= 1 }
@@ -94,7 +97,7 @@ fn serve(worker: Size) -> u8 {
     line = lines.line().utf8_lossy()
     (token, some(name)) = line.cut(' ') else panic("a request has a token and a name")
     names.push(name)
-    Witness.note(worker, Hand { names })
+    Witness.note(worker, names, passed: false)
     var passes = true
     for step in name.split('+') {
       match step.cut(':') {
@@ -130,7 +133,7 @@ fn serve(worker: Size) -> u8 {
       }
     }
 
-    Witness.note(worker, Hand { names, passed: passes })
+    Witness.note(worker, names, passed: passes)
     used_tokens.push(token)
     _ = Stdout.flush()
     _ = Net.write(replies, if passes { "pass {token}\n" } else { "fail {token}\n" })

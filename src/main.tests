@@ -298,6 +298,9 @@ fn expect_truthful(printed: Str, names: [Text]) {
   }
 
   expect dealt.sorted() == names.sorted()
+
+  // A retry is only evidence if nothing else was running, whatever tests may share.
+  expect retries.all(hand => hand.company == 0)
   for victim in names.filter(name => printed.lines().has("spoiled {name}")) {
     culprits = culprits_of(victim, printed)
     sequence = culprits + [victim]

@@ -13,12 +13,13 @@
 5. Nothing that a test prints is taken for a verdict.
 6. The longest tests are dealt first.
 7. A test that hangs or crashes doesn't stop the run, and no process is left running afterward.
+8. While a test is retried or a history is replayed, no other worker is running.
 
 ## Other rules
 - Names are trimmed, blank lines are skipped, and a name that's listed twice is one test. A list that's empty, isn't UTF-8 or has a control character in a name is refused.
 - Tests with no saved time are dealt first, and ties go in the order of the list. A test's saved time is that of its latest dealt run, even if it failed.
 - A times file that can't be understood is refused before any test runs, and is left alone. One that can't be saved only gets a warning.
-- A worker is kept after a test fails, and replaced if it dies or runs out of time. Retries begin once every test has been dealt, and several victims are investigated at once, up to `--jobs`.
+- A worker is kept after a test fails, and replaced if it dies or runs out of time. Retries begin once every test has been dealt.
 - Before suspects are blamed, the victim has to fail after them and then pass alone, `--repeats` more times in a row. Otherwise it's erratic.
 - In a replay, a predecessor may fail. If it ends the worker, that replay has reproduced nothing.
 - If several sequences would each spoil a test, just one is reported.

@@ -1,6 +1,4 @@
 // Gives each test its verdict, by trying the ones that failed again on fresh workers.
-import tasks
-import ./dealer { Jobs }
 import ./experiment { replay }
 import ./logbook { Logbook }
 import ./outcome { Failure }
@@ -13,7 +11,9 @@ pub type Repeats = Int where it >= 1, "has to be at least 1"
 
 pub data Judge { recipe: Recipe, repeats: Repeats }
 
-pub fn Judge.judge_all(self, book: Logbook, names: [Text], jobs: Jobs) -> List<Finding> {
+// Tests are judged one at a time. A replay runs culprits on purpose, and a lock or a port that they
+// leak would spoil a test that another worker was trying alone.
+pub fn Judge.judge_all(self, book: Logbook, names: [Text]) -> List<Finding> {
   proved require every name in names { book.has_run(name) }
 
   // Each test gets exactly one verdict.
@@ -48,8 +48,7 @@ pub fn Judge.judge_all(self, book: Logbook, names: [Text], jobs: Jobs) -> List<F
     }
   }
 
-  verdicts = tasks.map(names, max_tasks: jobs, name => @judge(book, name))
-  List.filled_by(names.size, index => Finding { name: names[index], verdict: verdicts[index] })
+  names.map(name => Finding { name, verdict: @judge(book, name) })
 }
 
 // Whether a replay of just these culprits has given the victim just this failure.

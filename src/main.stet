@@ -13,7 +13,7 @@ import ./worker { Recipe, Trouble }
 // Deals tests to persistent workers, and finds which earlier tests make a later one fail.
 data Options {
   tests: cli.File?,       // the tests' names, one on each line (default: standard input)
-  jobs: Jobs?,            // how many workers to run at once (default: one for each CPU)
+  jobs: Jobs?,            // how many workers to deal to (default: one for each CPU)
   timeout: Timeout = 1m,  // the time limit for each test, and for a worker to get ready
   repeats: Repeats = 3,   // how many times each retry has to come out the same way
   times: cli.File?,       // where to keep how long each test took (default: .spoiled-times.json)
@@ -63,7 +63,7 @@ fn run(options: Options) -> u8 {
   claim io.write_stdout.calls.size <= 1
   claim if succeeds { io.write_stdout returned _ }
   claim before io.write_stdout(printed) {
-    any Judge.judge_all(_, book, names, _) returned findings {
+    any Judge.judge_all(_, book, names) returned findings {
       printed == report.render(findings).bytes
         and read_names returned names
         and dealer.deal returned book
@@ -91,7 +91,7 @@ fn run(options: Options) -> u8 {
   // The verdicts don't depend on this, so it doesn't stop a run in a folder that's read-only.
   timings.record(times_file, book) catch e { Log.line("spoiled: the times weren't saved: {e}") }
 
-  findings = Judge { recipe, repeats: options.repeats }.judge_all(book, names, jobs)
+  findings = Judge { recipe, repeats: options.repeats }.judge_all(book, names)
   io.write_stdout(report.render(findings))
   if findings.all(finding => finding.verdict is :passed) { 0 } else { 1 }
 }

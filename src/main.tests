@@ -258,7 +258,7 @@ test "on several workers, each test gets one verdict and only polluters are blam
   })
 }
 
-test "as many workers run at once as --jobs says, in dealing and in retries" with scenarios {
+test "tests are dealt to as many workers as --jobs says, and retried on one" with scenarios {
   jobs = each(1, 2, 3)
   suite = List.filled_by(6, index => "sleep:10+fail+{index}").join(" ")
   with_tool(() => {
@@ -266,8 +266,8 @@ test "as many workers run at once as --jobs says, in dealing and in retries" wit
     expect verdicts(suite, "-j {jobs}").size == 6
     expect Witness.most_at_once() == jobs
 
-    // Each test is dealt once and retried three times, and no seat is left idle.
-    expect (Clock.monotonic() - started).seconds() == 6 * 4 * 10 / jobs
+    // Each test is dealt once, with no seat left idle, and then retried three times.
+    expect (Clock.monotonic() - started).seconds() == 6 * 10 / jobs + 6 * 3 * 10
   })
 }
 

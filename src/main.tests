@@ -181,6 +181,15 @@ test "just the tests that a failure needs are blamed, in the order they ran" wit
   })
 }
 
+test "a test isn't blamed for a crash that only a shortened history gives" with scenarios {
+  with_tool(() => {
+    // As they're dealt, x is put back, and the victim only fails because of y.
+    expect blamed("set:y a set:x unset:x dies_of:x+hates:y") == ["set:y"]
+    expect blamed("set:x a set:y unset:x dies_of:x+hates:y") == ["set:y"]
+    expect blamed("set:y set:x unset:x a dies_of:x+hates:y") == ["set:y"]
+  })
+}
+
 // The runs are the first one, three alone, the whole history, and then three pairs to confirm.
 test "one run out of line is enough to withhold the blame" with scenarios {
   results = each("FPPPP", "FPPPFP", "FPPPFF", "FPPPFFPFPP", "FPPPFFPFPFF")

@@ -1,7 +1,7 @@
 // Gives each test its verdict, by trying the ones that failed again on fresh workers.
 import ./experiment { replay }
 import ./logbook { Logbook }
-import ./outcome { Failure }
+import ./outcome { Failure, Outcome }
 import ./shrinker { is_drawn_from, shrink }
 import ./verdict { Blame, Finding, Verdict }
 import ./worker { Recipe }
@@ -48,6 +48,13 @@ pub fn Judge.judge_all(self, book: Logbook, names: [Text]) -> List<Finding> {
     }
   }
 
+  // The culprits are blamed for the kind of failure that it had when it was dealt.
+  claim if succeeds {
+    every finding in result {
+      if finding.verdict is :spoiled(blame) { explains(blame, book.run_of(finding.name).outcome) }
+    }
+  }
+
   names.map(name => Finding { name, verdict: @judge(book, name) })
 }
 
@@ -59,6 +66,10 @@ spec fn was_reproduced(blame: Blame, victim: Str) -> Bool {
       and outcome is some(:failed(seen))
       and seen == blame.failure
   }
+}
+
+spec fn explains(blame: Blame, dealt: Outcome) -> Bool {
+  dealt is :failed(failure) and failure.cause == blame.failure.cause
 }
 
 spec fn has_passed_alone(victim: Str) -> Bool {
@@ -83,6 +94,8 @@ fn Judge.judge(self, book: Logbook, name: Str) -> Verdict {
     was_reproduced(blame, name) and has_passed_alone(name)
   }
 
+  claim if succeeds and result is :spoiled(blame) { explains(blame, book.run_of(name).outcome) }
+
   match book.run_of(name).outcome {
     :passed => :passed
     :failed(failure) => @diagnose(name, failure, book.predecessors(name))
@@ -106,6 +119,9 @@ fn Judge.diagnose(self, victim: Str, failure: Failure, history: [Text]) -> Verdi
   // Tests are blamed only if just that sequence gave that failure, and the victim has passed alone.
   claim if succeeds and result is :spoiled(blame) { was_reproduced(blame, victim) }
   claim if succeeds and result is :spoiled(_) { has_passed_alone(victim) }
+
+  // A crash doesn't explain a failed assertion, nor a timeout a crash.
+  claim if succeeds and result is :spoiled(blame) { blame.failure.cause == failure.cause }
 
   // Nobody is blamed for a test that was seen to fail all by itself.
   claim if succeeds and result is :spoiled(_) {

@@ -1,13 +1,13 @@
 # Notes
 
 ## Open questions
-- **Does a replay have to fail in the same way?** For now any failure of the victim counts as reproducing it, whether the worker answers `fail`, dies or runs out of time. The report shows the failure that the replay gave.
+- **How alike do two failures have to be?** For now a replay reproduces a failure if it ends in the same way: the answer `fail`, the same exit code, the same signal, or running out of time. What's printed isn't compared, since it may hold times or addresses, so one failed assertion can stand in for another. A victim that dies by a different signal each time is called erratic.
 - **How fresh is a fresh worker?** For now it's a new process, in the same folder and with the same variables. So a test that's spoiled through a file or a database fails alone too, and is called broken or erratic.
 - **What if a worker can't be started halfway through?** That's no test's verdict, so for now the run stops with exit code 2 and gives no verdicts at all.
 
 ## Rules that must always hold
 1. Every test that I list gets exactly one final verdict.
-2. No test is blamed unless the reported sequence made the victim fail on a fresh worker, and the victim passed alone.
+2. No test is blamed unless the reported sequence made the victim fail in the same way on a fresh worker, and the victim passed alone.
 3. Only tests that really ran before the victim, on its worker, are blamed, and in the order they ran.
 4. A test is reported as passed exactly when it passed as it was dealt, whatever it does in a retry or as a predecessor in a replay. One that passed alone is never called broken.
 5. Nothing that a test prints is taken for a verdict.

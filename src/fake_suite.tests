@@ -111,7 +111,7 @@ fn serve(worker: Size) -> u8 {
         ("locks", none) => Lock.hold(worker)
         ("hates_lock", none) => if Lock.is_held() { passes = false }
         ("dies_of", some(mark)) => if marks.has(mark) { return 9 }
-        ("lives", some(results)) => if not passes_this_time(name, results) { return 9 }
+        ("lives", some(results)) => if not passes_this_time("{name}.lives", results) { return 9 }
         ("sleep", some(seconds)) => _ = tasks.sleep(1s * number(seconds))
         ("exit", some(code)) => return u8(number(code))
         ("say", some(words)) => Console.print(words)

@@ -1,7 +1,7 @@
 // Gives each test its verdict, by trying the ones that failed again on fresh workers.
 import ./experiment { replay }
 import ./logbook { Logbook }
-import ./outcome { Failure, Outcome }
+import ./outcome { Cause, Failure, Outcome }
 import ./shrinker { is_drawn_from, shrink }
 import ./verdict { Blame, Finding, Verdict }
 import ./worker { Recipe }
@@ -143,26 +143,33 @@ fn Judge.diagnose(self, victim: Str, failure: Failure, history: [Text]) -> Verdi
   if not passes { return :broken(failure) }
   if history.is_empty() { return :erratic(failure, :mixed_alone) }
   match replay(@recipe, history, victim) {
-    some(:failed(_)) => {}
+    some(:failed(seen)) if seen.cause == failure.cause => {}
+    some(:failed(_)) => return :erratic(failure, :other_failure)
     some(:passed) => return :erratic(failure, :not_reproduced)
     none => return :erratic(failure, :not_reached)
   }
 
-  suspects = shrink(history, shorter => replay(@recipe, shorter, victim) is some(:failed(_)))
-  :spoiled(@confirm(suspects, victim) else return :erratic(failure, :not_confirmed))
+  suspects = shrink(history, shorter => @reproduce(shorter, victim, failure.cause) is not none)
+  :spoiled(@confirm(suspects, victim, failure.cause) else return :erratic(failure, :not_confirmed))
 }
 
 // A test that fails by chance can lead the search to innocent suspects, so they're tried afresh.
 // Runs with and without them alternate, so that a brief outage can't look like their doing.
-fn Judge.confirm(self, suspects: [Text], victim: Str) -> Blame? {
+fn Judge.confirm(self, suspects: [Text], victim: Str, cause: Cause) -> Blame? {
   var reproduced: Failure? = none
   for _ in 0..@repeats {
-    some(:failed(failure)) = replay(@recipe, suspects, victim) else return none
+    failure = try @reproduce(suspects, victim, cause)
     if not @passes_alone(victim) { return none }
     reproduced = failure
   }
 
   Blame { culprits: suspects, failure: reproduced else panic("there is at least one repeat") }
+}
+
+// Leaving tests out can make the victim fail in a new way, which isn't the failure to be explained.
+fn Judge.reproduce(self, suspects: [Text], victim: Str, cause: Cause) -> Failure? {
+  some(:failed(failure)) = replay(@recipe, suspects, victim) else return none
+  if failure.cause == cause { failure } else { none }
 }
 
 fn Judge.passes_alone(self, victim: Str) -> Bool { replay(@recipe, [], victim) is some(:passed) }

@@ -198,6 +198,14 @@ test "one run out of line is enough to withhold the blame" with scenarios {
   })
 }
 
+test "a replay that fails in another way is out of line" with scenarios {
+  (lives, doubt) = each(("PPPPFP", "fails in another way"), ("PPPPPFP", "not consistently"))
+  with_tool(() => {
+    printed = report_on("a runs:FPPPFFPFPFP+lives:{lives}")
+    expect printed.contains(doubt) and printed.ends_with("1 erratic, 0 spoiled\n")
+  })
+}
+
 test "the blame stands when every run is in line" with scenarios {
   with_tool(() => { expect blamed("a runs:FPPPFFPFPFP") == ["a"] })
 }

@@ -13,5 +13,6 @@ pub table Doubt  | explanation: Str {
   mixed_alone    | "Alone, it sometimes passes and sometimes fails."
   not_reproduced | "It passes alone, and after a replay of its worker's history."
   not_reached    | "It passes alone, and a replay of its worker's history died before reaching it."
+  other_failure  | "It passes alone, and fails in another way in a replay of its worker's history."
   not_confirmed  | "It failed again after earlier tests, but not consistently enough to blame them."
 }

@@ -124,6 +124,13 @@ test "the report separates the verdicts, and shows what each failed test printed
   })
 }
 
+test "a worker's first test that passes every retry isn't said to fail alone" with scenarios {
+  with_tool(() => {
+    printed = report_on("locks+sleep:10 sleep:3+hates_lock", "-j 2")
+    expect printed.contains("erratic sleep:3+hates_lock\n    It passes alone")
+  })
+}
+
 test "the report quotes the last 2,000 bytes that the test itself printed" with scenarios {
   with_tool(() => {
     // With their line ends, "first" and "last" take 11 bytes.

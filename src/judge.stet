@@ -78,6 +78,12 @@ spec fn has_passed_alone(victim: Str) -> Bool {
   }
 }
 
+spec fn has_failed_alone(victim: Str) -> Bool {
+  any replay(_, earlier, name) returned outcome {
+    earlier.is_empty() and name == victim and outcome is some(:failed(_))
+  }
+}
+
 fn Judge.judge(self, book: Logbook, name: Str) -> Verdict {
   // No retry turns a failure into a pass.
   claim if succeeds {
@@ -115,6 +121,11 @@ fn Judge.diagnose(self, victim: Str, failure: Failure, history: [Text]) -> Verdi
 
   // A test that has never passed isn't called erratic.
   claim if succeeds and result is :erratic(_, _) { has_passed_alone(victim) }
+
+  // Each reason that says how it does alone is true. Only `:not_confirmed` doesn't say.
+  claim if succeeds and result is :erratic(_, doubt) and doubt is not :not_confirmed {
+    (doubt is :mixed_alone) == has_failed_alone(victim)
+  }
 
   // Tests are blamed only if just that sequence gave that failure, and the victim has passed alone.
   claim if succeeds and result is :spoiled(blame) { was_reproduced(blame, victim) }

@@ -152,7 +152,7 @@ fn Judge.diagnose(self, victim: Str, failure: Failure, history: [Text]) -> Verdi
   }
 
   if not passes { return :broken(failure) }
-  if history.is_empty() { return :erratic(failure, :mixed_alone) }
+  if history.is_empty() { return :erratic(failure, :no_history) }
   match replay(@recipe, history, victim) {
     some(:failed(seen)) if seen.cause == failure.cause => {}
     some(:failed(_)) => return :erratic(failure, :other_failure)

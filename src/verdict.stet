@@ -11,6 +11,7 @@ pub data Blame { culprits: List<Text>, failure: Failure }
 // Why a test is called erratic.
 pub table Doubt  | explanation: Str {
   mixed_alone    | "Alone, it sometimes passes and sometimes fails."
+  no_history     | "It passes alone, and nothing had run before it on its worker."
   not_reproduced | "It passes alone, and after a replay of its worker's history."
   not_reached    | "It passes alone, and a replay of its worker's history died before reaching it."
   other_failure  | "It passes alone, and fails in another way in a replay of its worker's history."

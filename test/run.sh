@@ -86,6 +86,8 @@ expect_text err "can't start a worker"
 expect_exit 2 "$PROGRAM" --tests list sh -c 'echo no such module; exit 7'
 expect_text err 'a worker exited with code 7 before it said that it was ready'
 expect_line err '    | no such module'
+expect_exit 2 "$PROGRAM" --tests list sh -c 'echo database not ready >&4; exit 7'
+expect_text err 'a worker exited with code 7 before it said that it was ready'
 
 # Nor is one that stops starting halfway, whether that's in the dealing or in a retry.
 for names in 'exits true' 'true false'; do

@@ -9,7 +9,7 @@ import tasks
 import server/scenarios
 import ./worker { Pipes, Recipe }
 
-fn descriptor(number: Setting) -> net.Conn? {
+pub fn descriptor(number: Setting) -> net.Conn? {
   :ok(conn) = Exec.inherited(number) else return none
   conn
 }
@@ -146,14 +146,17 @@ fn serve(worker: Size) -> u8 {
 pub fn recipe() -> Recipe { Recipe { program: "worker", arguments: [], time_limit: 1m } }
 
 // Runs `body` as a process on the simulated machine, where it can start workers.
-pub fn in_process(body: concurrent fn()) {
+pub fn in_process(body: concurrent fn()) { with_worker(() => work(), body) }
+
+// The same, with `program` as the worker.
+pub fn with_worker(program: concurrent fn() -> u8, body: concurrent fn()) {
   scenarios.run(
     () => {
       body()
       0
     },
     autostart: false,
-    other_programs: _ => work(),
+    other_programs: _ => program(),
     () => { expect scenarios.run_command("worker").exit_code == 0 },
   )
 }

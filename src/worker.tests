@@ -1,5 +1,5 @@
 import server/scenarios
-import ./fake_suite { in_process, recipe }
+import ./fake_suite { descriptor, in_process, recipe, with_worker }
 
 with Pipes = fake_suite.SocketsForPipes {}, fake_suite.Witness = fake_suite.Sightings.new()
 with fake_suite.Lock = fake_suite.Holders.new()
@@ -27,6 +27,40 @@ test "no token is used twice, even for the same test or by another worker" with 
 
     expect tokens.size == 6 and tokens.all(token => token.size == 32)
   })
+}
+
+// A worker that writes these to descriptor 4, so that each is read by itself, and then exits.
+fn greet(pieces: [Text]) -> u8 {
+  replies = descriptor("4") else return 1
+  for piece in pieces {
+    _ = Net.write(replies, piece)
+    _ = tasks.sleep(1s)
+  }
+
+  0
+}
+
+test "a worker is ready exactly if it wrote that line, however it's split up" with scenarios {
+  noise = each("", "\n", "not ", "not ready\n", "rea\n")
+  greeting = noise + each("ready\n", "ready", "ready now\n", "dy\n")
+  split_at = each(0..greeting.size)
+
+  // The filler leaves the last word at the very start of what's kept for the next read.
+  filler = "x".repeat(kept_reply_bytes - "ready\n".size)
+  pieces: List<Text> = [greeting[..split_at], greeting[split_at..], filler, "x"]
+  with_worker(
+    () => greet(pieces),
+    () => {
+      is_ready = {
+        _ = Worker.start(recipe())
+        true
+      } catch _ {
+        false
+      }
+
+      expect is_ready == pieces.join("").lines().has("ready")
+    },
+  )
 }
 
 // Whether `duration` has passed since `started`, and hardly any more.

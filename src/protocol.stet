@@ -19,7 +19,9 @@ pub fn Request.new(token: Str, name: Str) -> Request {
   Request { line: "{token} {name}\n", pass_line: "pass {token}\n", fail_line: "fail {token}\n" }
 }
 
-pub fn says_ready(heard: [u8]) -> Bool { heard.contains("ready\n") }
+// Whether `heard` has that whole line. It may begin in the middle of one, so the line only counts
+// after a line break.
+pub fn says_ready(heard: [u8]) -> Bool { heard.contains("\nready\n") }
 
 // Returns the first answer in `heard`. It needn't begin a line, since noise may not have ended one.
 pub fn Request.find_answer(self, heard: [u8]) -> Answer? {

@@ -1,7 +1,7 @@
 fn answer_in(heard: Str) -> Answer? { Request.new("c0ffee", "adds").find_answer(heard) }
 
 expect Request.new("c0ffee", "adds up").line == "c0ffee adds up\n"
-expect says_ready("ready\n") and not says_ready("read")
+expect says_ready("\nready\n") and not says_ready("\nread")
 
 test "an answer is found among noise" {
   expect answer_in("pass c0ffee\n") == :passed

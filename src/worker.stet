@@ -168,7 +168,7 @@ fn Worker.observe(self, exchange: concurrent fn() -> Cause?) -> Outcome {
 }
 
 fn Worker.wait_until_ready(self) -> Cause? {
-  var heard = List<u8>()
+  var heard: List<u8> = ['\n']  // The first thing that it says begins a line.
   while @listen(edit heard) {
     if protocol.says_ready(heard) { return none }
   }

@@ -16,3 +16,20 @@ for _ in first second; do
   expect_line out '    | AssertionError: 100 != 110'
   expect_line out '5 tests: 2 passed, 1 broken, 1 erratic, 1 spoiled'
 done
+
+# What tests print, and what they do to the streams, changes neither the list nor any verdict.
+mkdir noisy
+cd noisy
+cat > test_noisy.py <<'END'
+import io, sys, unittest
+
+print("loading", end="")
+
+class Noisy(unittest.TestCase):
+    def test_first(self): pass
+    def test_rewraps(self): sys.stdout = io.TextIOWrapper(sys.stdout.detach(), encoding="utf-8")
+END
+python3 ../unittest_worker.py --list > list 2> /dev/null
+expect_exit 0 "$PROGRAM" -j 1 python3 ../unittest_worker.py < list
+expect_line out 'passed test_noisy.Noisy.test_first'
+expect_line out 'passed test_noisy.Noisy.test_rewraps'

@@ -37,6 +37,19 @@ pub fn Judge.judge_all(self, book: Logbook, names: [Text]) -> List<Finding> {
     }
   }
 
+  // It's called broken or erratic only on the evidence of its own retries.
+  claim if succeeds {
+    every finding in result {
+      if finding.verdict is :broken(_) { has_failed_alone(finding.name) }
+    }
+  }
+
+  claim if succeeds {
+    every finding in result {
+      if finding.verdict is :erratic(_, _) { has_passed_alone(finding.name) }
+    }
+  }
+
   // Its culprits ran before it on its own worker, and it has failed after them and passed alone.
   claim if succeeds {
     every finding in result {
@@ -90,12 +103,23 @@ fn Judge.judge(self, book: Logbook, name: Str) -> Verdict {
     (result is :passed) == (book.run_of(name).outcome is :passed)
   }
 
+  // Any other verdict is the one that `diagnose` gave this test, and no retry is made elsewhere.
+  claim never uses replay except [Judge.diagnose]
+  claim Judge.diagnose.calls.size <= 1
+  claim if succeeds and result is not :passed {
+    any Judge.diagnose(victim: diagnosed) returned verdict {
+      diagnosed == name and verdict == result
+    }
+  }
+
   // Only the tests that the logbook has before this one can be blamed for it.
   claim if succeeds and result is :spoiled(blame) {
     is_drawn_from(blame.culprits, book.predecessors(name))
   }
 
   // The evidence that `diagnose` finds is about this test.
+  claim if succeeds and result is :broken(_) { has_failed_alone(name) }
+  claim if succeeds and result is :erratic(_, _) { has_passed_alone(name) }
   claim if succeeds and result is :spoiled(blame) {
     was_reproduced(blame, name) and has_passed_alone(name)
   }

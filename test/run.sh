@@ -14,6 +14,10 @@ closes_output() { exec >&- 2>&-; sleep 0.1; }
 leaves_daemon() { setsid sleep 100 & echo $! >> pids; }
 exits() { sleep 100 & echo $! >> pids; exit 3; }
 crashes() { leaves_daemon; kill -KILL $$; }
+corrupts() { corrupt=yes; }
+dies_if_corrupt() { [ -z "$corrupt" ] || kill -KILL $$; }
+jams() { jammed=yes; }
+hangs_if_jammed() { [ -z "$jammed" ] || sleep 100; }
 talks() { seq -w 10000; false; }
 cleans_up() { trap 'sleep 0.2; echo cleaned up; exit' TERM; sleep 100; }
 ignores_term() { trap '' TERM; leaves_daemon; sleep 100; }
@@ -48,6 +52,22 @@ echo hangs > list
 expect_exit 1 "$PROGRAM" --tests list --timeout 2s --repeats 1 sh worker.sh
 expect_text out 'ran out of time'
 all_ended
+
+# A victim is traced to its culprit even if it's killed, or hangs.
+printf '%s\n' corrupts dies_if_corrupt jams hangs_if_jammed > list
+expect_exit 1 "$PROGRAM" -j 1 --tests list --timeout 2s --repeats 1 sh worker.sh
+grep -v '^passed ' out > rest
+diff - rest <<'END'
+
+spoiled dies_if_corrupt
+    by corrupts
+    The worker was killed by signal 9.
+spoiled hangs_if_jammed
+    by jams
+    The worker ran out of time.
+
+4 tests: 2 passed, 0 broken, 0 erratic, 2 spoiled
+END
 
 # A worker can't read the runner's standard input.
 echo has_no_input > list

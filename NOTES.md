@@ -3,7 +3,8 @@
 ## Open questions
 - **How alike do two failures have to be?** For now a replay reproduces a failure if it ends in the same way: the answer `fail`, the same exit code, the same signal, or running out of time. What's printed isn't compared, since it may hold times or addresses, so one failed assertion can stand in for another. A victim that dies by a different signal each time is called erratic.
 - **How fresh is a fresh worker?** For now it's a new process, in the same folder and with the same variables. So a test that's spoiled through a file or a database fails alone too, and is called broken or erratic.
-- **What if a worker can't be started halfway through?** That's no test's verdict, so for now the run stops with exit code 2 and gives no verdicts at all.
+- **What if a worker can't be started halfway through?** That's no test's verdict, so for now the run stops with exit code 2 and gives no verdicts at all. That's so even if a test caused it, as by crashing and leaving a lock file. The alternative is to report the verdicts so far, and list the other tests as not judged.
+- **May victims share a search?** For now each gets its own, one after another, and that reruns its history about three times. So one culprit with 400 victims costs some 250,000 runs of a test. Trying the culprits that are already known first would save most of those, but would skip the replay of the history.
 
 ## Rules that must always hold
 1. Every test that I list gets exactly one final verdict.
@@ -23,6 +24,7 @@
 - Before suspects are blamed, the victim has to fail after them and then pass alone, `--repeats` more times in a row. Otherwise it's erratic.
 - In a replay, a predecessor may fail. If it ends the worker, that replay has reproduced nothing.
 - If several sequences would each spoil a test, just one is reported.
-- A worker's standard input is empty. After its last test it has 2 seconds to exit. Then, or when a test runs out of time, it gets SIGTERM, and SIGKILL 2 seconds later. All that it started is killed with it.
+- A worker's standard input is empty. After its last test it has 2 seconds to exit. Then, or when a test runs out of time, it gets SIGTERM, and SIGKILL 2 seconds later. All that it started is killed with it. The exception to rule 7 is a test that sends SIGKILL to its worker's parent, which is the process that tracks them.
+- The time limit keeps running while the runner is suspended, as by Ctrl-Z, so a test that prints a lot meanwhile can run out of time.
 - A run that finishes prints nothing on standard error, unless it has trouble saving its times, or meets a process that it isn't allowed to kill.
 - The report is printed at the end. It has the passed, broken, erratic and spoiled tests, in that order, and each group is in the order of the list. It quotes the last 2,000 bytes that a failed test printed, with control characters replaced.

@@ -35,13 +35,13 @@ eventually() {
   done
 }
 
-# Writes worker.sh, whose tests are the shell functions on standard input.
+# Writes worker.sh, which begins with what's on standard input, and whose tests are shell commands.
 make_worker() {
   cat > worker.sh
   cat >> worker.sh <<'END'
 echo ready >&4
 while read -r token name <&3; do
-  if $name; then echo "pass $token" >&4; else echo "fail $token" >&4; fi
+  if eval "$name"; then echo "pass $token" >&4; else echo "fail $token" >&4; fi
 done
 END
 }

@@ -1,0 +1,87 @@
+#!/bin/sh
+# Tries the built program on workers that stop starting partway through a run.
+set -e
+. "$(dirname "$0")/helpers.sh"
+
+# Runs the tests that follow the exit code and the number of jobs, in that order. A start has to
+# fail, and be described once.
+run_locked() {
+  expected_code=$1 jobs=$2
+  shift 2
+  rm -rf lock .spoiled-times.json
+  code=0
+  printf '%s\n' "$@" | "$PROGRAM" -j "$jobs" sh worker.sh > out 2> err || code=$?
+  [ "$code" = "$expected_code" ] || { echo "$*: exit code $code: $(cat err)"; exit 1; }
+  diff - err <<'END'
+spoiled: a worker exited with code 7 before it said that it was ready
+    | lock is held
+END
+}
+
+make_worker <<'END'
+[ -e lock ] && { echo "lock is held"; exit 7; }
+END
+
+# A test crashes, and its worker can't be replaced.
+run_locked 2 1 true false 'touch lock; exit 3' ': late'
+diff - out <<'END'
+passed true
+
+unjudged false
+    It failed, and no worker could be started to find out why.
+    The worker reported a failure.
+unjudged touch lock; exit 3
+    It failed, and no worker could be started to find out why.
+    The worker exited with code 3.
+unjudged : late
+    It was never run, because no worker could be started.
+
+4 tests: 1 passed, 0 broken, 0 erratic, 0 spoiled, 3 unjudged
+END
+
+# The lock is still there, so now no worker ever gets ready.
+echo true | expect_exit 2 "$PROGRAM" -j 1 sh worker.sh
+expect_line err '    | lock is held'
+diff /dev/null out
+
+# A retry leaves the lock, after two failures have been judged.
+run_locked 2 1 false x=1 '[ -z "$x" ]' \
+  'if [ -z "$x" ]; then touch lock; else echo dealt; fi; false' '! true'
+diff - out <<'END'
+passed x=1
+
+broken false
+    It fails alone too.
+    The worker reported a failure.
+
+spoiled [ -z "$x" ]
+    by x=1
+    The worker reported a failure.
+
+unjudged if [ -z "$x" ]; then touch lock; else echo dealt; fi; false
+    It failed, and no worker could be started to find out why.
+    The worker reported a failure.
+    | dealt
+unjudged ! true
+    It failed, and no worker could be started to find out why.
+    The worker reported a failure.
+
+5 tests: 1 passed, 1 broken, 0 erratic, 1 spoiled, 2 unjudged
+END
+
+# Only one worker can run at a time, which is enough to judge every test.
+make_worker <<'END'
+mkdir lock 2> /dev/null || { echo "lock is held"; exit 7; }
+trap 'rmdir lock' EXIT
+END
+run_locked 1 3 'sleep 0.5' 'sleep 0.4; false' 'sleep 0.3'
+diff - out <<'END'
+passed sleep 0.5
+passed sleep 0.3
+
+broken sleep 0.4; false
+    It fails alone too.
+    The worker reported a failure.
+
+3 tests: 2 passed, 1 broken, 0 erratic, 0 spoiled
+END

@@ -55,16 +55,30 @@ pub type Sightings { seen: List<Hand> = [], running: Int = 0, peak: Int = 0 }
 
 pub fn Sightings.new() -> Sightings { Sightings {} }
 
-// The tests that one worker was given, whether the last of them passed, and how many other workers
-// were running when it started.
-pub data Hand { names: List<Text> = [], passed: Bool = false, company: Int }
+pub data Hand {
+  names: List<Text> = [],  // the tests that one worker was given
+  passed: Bool = false,    // whether the last of them passed
+  company: Int,            // how many other workers were running when it started
+  is_retry: Bool,          // whether the dealing was over by then
+  start: Start,
+}
 
-// Returns a number for the new worker.
-fn Sightings.arrive(edit self) -> Size {
-  @seen.push(Hand { company: @running })
+// How a worker's start goes.
+pub table Start | delay: Duration | gets_ready: Bool {
+  quick         | 0s              | true
+  slow          | 20s             | true
+  dies          | 0s              | false
+  dies_late     | 20s             | false
+  hangs         | 1h              | false
+}
+
+// Returns a number for the new worker, and how it's to start.
+fn Sightings.arrive(edit self, is_retry: Bool, starts: [Start]) -> (Size, Start) {
+  start = starts.get(@seen.size) else :quick
+  @seen.push(Hand { company: @running, is_retry, start })
   @running += 1
   @peak = max(@peak, @running)
-  @seen.size - 1
+  (@seen.size - 1, start)
 }
 
 fn Sightings.note(edit self, worker: Size, names: [Text], passed: Bool) {
@@ -79,9 +93,14 @@ fn Sightings.hands(self) -> List<Hand> { @seen }
 
 fn Sightings.most_at_once(self) -> Int { @peak }
 
-pub fn work() -> u8 {
-  worker = Witness.arrive()
-  exit_code = serve(worker)
+// `starts` says how the first workers start, and any others are quick.
+pub fn work(starts: [Start] = []) -> u8 {
+  // The times are saved between the dealing and the retries, so this holds for a test's first run.
+  is_retry = io.exists(".spoiled-times.json") catch _ { return 1 }
+  (worker, start) = Witness.arrive(is_retry, starts)
+  if start.delay > 0s { _ = tasks.sleep(start.delay) }
+  if not start.gets_ready { Console.print("worker {worker} won't start") }
+  exit_code = if start.gets_ready { serve(worker) } else { 7 }
   Lock.release(worker)
   Witness.leave()
   exit_code

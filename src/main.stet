@@ -8,7 +8,7 @@ import ./judge { Judge, Repeats }
 import ./report
 import ./test_list
 import ./timings
-import ./worker { Recipe, Trouble }
+import ./worker { Recipe, Trouble, Worker }
 
 // Deals tests to persistent workers, and finds which earlier tests make a later one fail.
 data Options {
@@ -69,6 +69,9 @@ fn run(options: Options) -> u8 {
         and dealer.deal returned book
     }
   }
+
+  // Once a worker has got ready, only a cancel can keep that report from being written.
+  claim Worker.start never returned _ or io.write_stdout called or fails Trouble.canceled
 
   // The exit code is 0 if every test passed, and otherwise 1.
   claim if succeeds {

@@ -3,17 +3,19 @@ import exec { Script }
 import json
 import tasks
 import server/scenarios { CommandResult, read_file, run_command, write_file }
-import ./fake_suite { Hand, Witness }
+import ./fake_suite { Hand, Start, Witness }
 
 with worker.Pipes = fake_suite.SocketsForPipes {}, Witness = fake_suite.Sightings.new()
 with fake_suite.Lock = fake_suite.Holders.new()
 
-fn with_tool(scene: fn()) {
+fn with_tool(scene: fn()) { with_starts([], scene) }
+
+fn with_starts(starts: [Start], scene: fn()) {
   scenarios.run(
     main,
     autostart: false,
     files: [("list", "a\nb\n")],
-    other_programs: _ => fake_suite.work(),
+    other_programs: _ => fake_suite.work(starts),
     scene,
   )
 }
@@ -308,20 +310,15 @@ fn culprits_of(victim: Str, printed: Str) -> List<Text> {
   culprits
 }
 
+fn dealt_names() -> List<Text> {
+  Witness.hands().filter(hand => not hand.is_retry).flat_map(hand => hand.names).sorted()
+}
+
 // Holds the report against what the workers saw, and not against the runner's own logbook.
 fn expect_truthful(printed: Str, names: [Text]) {
-  // The workers that were dealt to all started before any other.
-  var dealt = List<Text>(), dealt_hands = List<Hand>(), retries = List<Hand>()
-  for hand in Witness.hands() {
-    if dealt.size < names.size {
-      dealt.extend(hand.names)
-      dealt_hands.push(hand)
-    } else {
-      retries.push(hand)
-    }
-  }
-
-  expect dealt.sorted() == names.sorted()
+  dealt_hands = Witness.hands().filter(hand => not hand.is_retry)
+  retries = Witness.hands().filter(hand => hand.is_retry)
+  expect dealt_names() == names.sorted()
 
   // A retry is only evidence if nothing else was running, whatever tests may share.
   expect retries.all(hand => hand.company == 0)
@@ -360,6 +357,71 @@ test "a lock that's leaked in one victim's replay doesn't spoil another's retrie
     printed = report_on(names.join(" "), "-j 2")
     expect printed.ends_with("2 passed, 0 broken, 0 erratic, 2 spoiled\n")
     for victim in names[2..] { expect culprits_of(victim, printed) == [names[1]] }
+  })
+}
+
+// A worker that hangs is killed, which hides its leaving from the witness.
+type EarlyStarts = List<Start> where it.size <= 5 and not it.has(:hangs)
+
+// After the early starts, so many more go well. Then one fails, and any after that would go well.
+type GoodStarts = Int where 0 <= it <= 50
+type FewJobs = Int where 1 <= it <= 3
+
+test "whichever starts fail, the report has every test and all that was learned" (
+  suite: Suite,
+  jobs: FewJobs,
+  early: EarlyStarts,
+  good: GoodStarts,
+) with scenarios {
+  names = names_of(suite)
+  with_starts(early + List.filled(good, Start.quick) + [Start.dies], () => {
+    result = run_suite(names.join(" "), "-j {jobs}")
+    hands = Witness.hands()
+    failed_starts = hands.filter(hand => not hand.start.gets_ready)
+    expect result.stderr.count("won't start") == min(failed_starts.size, 1)
+    expect result.stderr.lines().size == 2 * min(failed_starts.size, 1)
+
+    // The dealing goes on for as long as any worker is left.
+    dealt = dealt_names()
+    seats_left = min(jobs, names.size) - failed_starts.count(hand => not hand.is_retry)
+    expect seats_left == 0 or (seats_left > 0 and dealt == names.sorted())
+    if failed_starts.size == hands.size {
+      expect result.exit_code == 2 and result.stdout == ""
+      return
+    }
+
+    expect timed_tests() == dealt
+    expect_truthful(result.stdout, dealt)
+
+    // A retry that can't start is the last, and only that leaves a test that was dealt unjudged.
+    expect hands[..hands.size - 1].all(hand => hand.start.gets_ready or not hand.is_retry)
+    was_cut_short = failed_starts.any(hand => hand.is_retry)
+    var has_stopped = false, exit_code = 0
+    for index, kind in suite {
+      name = names[index]
+      [line] = result.stdout.lines().filter(line => line.cut(' ').1 == name) else panic("{name}")
+      word = line.cut(' ').0
+      retries = hands.filter(hand => hand.is_retry and hand.names.last() == name)
+      if not dealt.has(name) {
+        expect result.stdout.contains("unjudged {name}\n    It was never run")
+      } else if word == "unjudged" {
+        expect result.stdout.contains("unjudged {name}\n    It failed")
+        expect was_cut_short and (kind is :victim or kind.alone != "passed")
+        expect not has_stopped or retries.is_empty()
+        has_stopped = true
+      } else {
+        expect word == kind.alone or (kind is :victim and word == "spoiled")
+        expect word == "passed" or (not has_stopped and retries.size >= 3)
+      }
+
+      exit_code = max(exit_code, match word {
+        "passed" => 0
+        "unjudged" => 2
+        else => 1
+      })
+    }
+
+    expect has_stopped == was_cut_short and result.exit_code == exit_code
   })
 }
 

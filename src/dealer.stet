@@ -1,12 +1,12 @@
 // Deals the tests to several workers, each of which takes the next test as soon as it's free.
 import tasks
 import ./logbook { History, Logbook, Run }
-import ./worker { Recipe, Worker }
+import ./worker { FailedStart, Recipe, Worker }
 
 // How many workers may run at once.
 pub type Jobs = Int where it >= 1, "has to be at least 1"
 
-shared port Deck = Undealt { draw }
+shared port Deck = Undealt { draw, is_empty }
 
 type Undealt { names: List<Text>, dealt: Size = 0 }
 
@@ -20,52 +20,92 @@ fn Undealt.draw(edit self) -> Text? {
   name
 }
 
-// Runs each of `names` once, dealing them in that order. They all have to be different.
-pub fn deal(recipe: Recipe, names: [Text], jobs: Jobs) -> Logbook {
+fn Undealt.is_empty(self) -> Bool {
+  claim result == (@names.get(@dealt) is none)
+
+  @dealt >= @names.size
+}
+
+// `failed_start` is the first one, if any worker didn't start.
+pub data Dealing { book: Logbook, failed_start: FailedStart? }
+
+// What one job's workers ran. A job ends when the deck is empty, or at a `failed_start`.
+data Seat { histories: List<History>, failed_start: FailedStart?, ended: MonotonicTime }
+
+// Runs each of `names` once, dealing them in that order, for as long as any worker is left. They
+// all have to be different. It fails with the first failed start if no worker ever got ready.
+pub fn deal(recipe: Recipe, names: [Text], jobs: Jobs) -> Dealing {
   // The logbook has every worker's history, and no other.
   claim if succeeds {
-    every use_worker returned history { result.histories.has(history) }
+    every use_worker returned history { result.book.histories.has(history) }
   }
 
   claim if succeeds {
-    every history in result.histories { use_worker returned history }
+    every history in result.book.histories { use_worker returned history }
   }
 
   // No test is run off the record.
   claim never uses Worker.run except [use_worker]
 
-  // Every test is in it. A proof can't follow a deck that tasks share, so this rests on the check
-  // below, and not on the claims of `draw` and `fill_seat`.
+  // Every test is in it, unless every job has ended at a failed start. A proof can't follow a deck
+  // that tasks share, so this rests on the check below, and not on the claims of `draw` and
+  // `fill_seat`.
   claim if succeeds {
-    every name in names { result.has_run(name) }
+    (every name in names { result.book.has_run(name) })
+      or every fill_seat returned seat { seat.failed_start is not none }
   }
+
+  // A failed start only ends the run if no worker has got ready.
+  claim if fails FailedStart(_) { Worker.start never returned _ }
 
   with Deck = Undealt { names } {
     seats = tasks.map_index(min(jobs, names.size), _ => fill_seat(recipe))
-    book = Logbook.new(seats.flatten())
-    if not names.all(name => book.has(name)) { panic("every test is dealt to a worker") }
-    book
+    lost = seats.filter(seat => seat.failed_start is not none)
+    failed_start = lost.min_by(seat => seat.ended)?.failed_start
+    book = Logbook.new(seats.flat_map(seat => seat.histories))
+    if book.histories.is_empty() and failed_start is some(reason) { fail reason }
+    if lost.size < seats.size and not names.all(name => book.has(name)) {
+      panic("every test is dealt while a worker is left")
+    }
+
+    Dealing { book, failed_start }
   }
 }
 
 // Keeps one worker running until the deck is empty, and replaces it if it dies.
-fn fill_seat(recipe: Recipe) -> List<History> {
-  // Each name that's drawn is run, and it goes on drawing until there's none.
-  claim if succeeds { result.flat_map(history => history.names()) == drawn() }
-  claim if succeeds { last Deck.draw returned none }
+fn fill_seat(recipe: Recipe) -> Seat {
+  // Each name that's drawn is run, and it goes on until the deck is empty or a start fails.
+  claim if succeeds {
+    result.histories.flat_map(history => history.names()) == drawn()
+  }
+
+  claim if succeeds and result.failed_start is none { last Deck.is_empty returned true }
+  claim if succeeds {
+    (result.failed_start is not none) == Worker.start failed FailedStart(_)
+  }
+
+  // After a failed start, there's one worker fewer.
+  claim before Worker.start(_) { Worker.start never failed _ }
 
   // No worker's history is dropped.
   claim if succeeds {
-    every use_worker returned history { result.has(history) }
+    every use_worker returned history { result.histories.has(history) }
   }
 
   var histories = List<History>()
-  while Deck.draw() is some(first) { histories.push(use_worker(recipe, first)) }
-  histories
+  while not Deck.is_empty() {
+    history = use_worker(recipe) catch FailedStart(failed_start) {
+      return Seat { histories, failed_start, ended: Clock.monotonic() }
+    }
+
+    histories.push(history)
+  }
+
+  Seat { histories, failed_start: none, ended: Clock.monotonic() }
 }
 
 // A worker is kept after a test fails, since the same leftover state may have other victims.
-fn use_worker(recipe: Recipe, first: Str) -> History {
+fn use_worker(recipe: Recipe) -> History {
   // The history is all that one new worker ran, in the order that it ran.
   claim Worker.start.calls.size == 1
   claim never uses Worker.run except [run_test]
@@ -74,8 +114,12 @@ fn use_worker(recipe: Recipe, first: Str) -> History {
       and every turn, run in result.runs { run_test.calls[turn].result == run }
   }
 
-  // It ran the first test, and then each one that it drew.
-  claim if succeeds { result.names() == [first] + drawn() }
+  // It ran each test that it drew.
+  claim if succeeds { result.names() == drawn() }
+
+  // Nothing is drawn until it's ready, so a worker that doesn't start keeps no test from the
+  // others.
+  claim before Deck.draw() { Worker.start returned _ }
 
   // A worker that has ended isn't given another test.
   claim before Worker.run(_, _) {
@@ -83,14 +127,13 @@ fn use_worker(recipe: Recipe, first: Str) -> History {
   }
 
   process = Worker.start(recipe)
-  var history = History {}, name: Text = first
-  loop {
-    invariant history.names() + [name] == [first] + drawn()
+  var history = History {}
+  while Deck.draw() is some(name) {
+    invariant history.names() == drawn()
 
     run = run_test(process, name)
     history.runs.push(run)
     if run.outcome.ended_worker() { break }
-    name = Deck.draw() else break
   }
 
   process.finish()

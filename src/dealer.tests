@@ -6,7 +6,7 @@ with fake_suite.Lock = fake_suite.Holders.new()
 
 // Returns the names that each worker ran, joined by spaces.
 fn hands(names: [Text], jobs: Jobs) -> List<Text> {
-  book = deal(recipe(), names, jobs) catch e { panic("{e}") }
+  book = deal(recipe(), names, jobs).book catch e { panic("{e}") }
   book.histories.map(history => history.runs.map(run => copy run.name).join(" ")).sorted()
 }
 

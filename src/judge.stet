@@ -4,26 +4,28 @@ import ./logbook { Logbook }
 import ./outcome { Cause, Failure, Outcome }
 import ./shrinker { is_drawn_from, shrink }
 import ./verdict { Blame, Finding, Verdict }
-import ./worker { Recipe }
+import ./worker { FailedStart, Recipe, Worker }
 
 // How many times in a row an experiment has to come out the same way to be believed.
 pub type Repeats = Int where it >= 1, "has to be at least 1"
 
 pub data Judge { recipe: Recipe, repeats: Repeats }
 
+// `failed_start` is the one that put an end to the retries, if any did.
+pub data Judgment { findings: List<Finding>, failed_start: FailedStart? }
+
 // Tests are judged one at a time. A replay runs culprits on purpose, and a lock or a port that they
 // leak would spoil a test that another worker was trying alone.
-pub fn Judge.judge_all(self, book: Logbook, names: [Text]) -> List<Finding> {
-  proved require every name in names { book.has_run(name) }
-
+pub fn Judge.judge_all(self, book: Logbook, names: [Text]) -> Judgment {
   // Each test gets exactly one verdict.
   claim if succeeds {
-    result.size == names.size and every index, name in names { result[index].name == name }
+    result.findings.size == names.size
+      and every index, name in names { result.findings[index].name == name }
   }
 
   // And that's the verdict on that very test.
   claim if succeeds {
-    every finding in result {
+    every finding in result.findings {
       any Judge.judge(name: judged) returned verdict {
         judged == finding.name and verdict == finding.verdict
       }
@@ -32,27 +34,27 @@ pub fn Judge.judge_all(self, book: Logbook, names: [Text]) -> List<Finding> {
 
   // A test is called passed exactly if it passed when it was dealt.
   claim if succeeds {
-    every finding in result {
-      (finding.verdict is :passed) == (book.run_of(finding.name).outcome is :passed)
+    every finding in result.findings {
+      (finding.verdict is :passed) == passed_as_dealt(book, finding.name)
     }
   }
 
   // It's called broken or erratic only on the evidence of its own retries.
   claim if succeeds {
-    every finding in result {
+    every finding in result.findings {
       if finding.verdict is :broken(_) { has_failed_alone(finding.name) }
     }
   }
 
   claim if succeeds {
-    every finding in result {
+    every finding in result.findings {
       if finding.verdict is :erratic(_, _) { has_passed_alone(finding.name) }
     }
   }
 
   // Its culprits ran before it on its own worker, and it has failed after them and passed alone.
   claim if succeeds {
-    every finding in result {
+    every finding in result.findings {
       if finding.verdict is :spoiled(blame) {
         is_drawn_from(blame.culprits, book.predecessors(finding.name))
           and was_reproduced(blame, finding.name)
@@ -63,12 +65,35 @@ pub fn Judge.judge_all(self, book: Logbook, names: [Text]) -> List<Finding> {
 
   // The culprits are blamed for the kind of failure that it had when it was dealt.
   claim if succeeds {
-    every finding in result {
+    every finding in result.findings {
       if finding.verdict is :spoiled(blame) { explains(blame, book.run_of(finding.name).outcome) }
     }
   }
 
-  names.map(name => Finding { name, verdict: @judge(book, name) })
+  // A test is unjudged only if it was never dealt, or a start has failed.
+  claim if succeeds {
+    every finding in result.findings {
+      if finding.verdict is :unjudged(dealt) { is_excused(book, finding.name, dealt) }
+    }
+  }
+
+  // After a failed start, no more workers are started.
+  claim before Worker.start(_) { Worker.start never failed _ }
+
+  var failed_start: FailedStart? = none
+  findings = names.map(name => Finding { name, verdict: @judge(book, name, edit failed_start) })
+  Judgment { findings, failed_start }
+}
+
+spec fn passed_as_dealt(book: Logbook, name: Str) -> Bool {
+  book.has_run(name) and book.run_of(name).outcome is :passed
+}
+
+spec fn is_excused(book: Logbook, name: Str, dealt: Failure?) -> Bool {
+  match dealt {
+    none => not book.has_run(name)
+    some(failure) => book.run_of(name).outcome == :failed(failure) and Worker.start failed _
+  }
 }
 
 // Whether a replay of just these culprits has given the victim just this failure.
@@ -97,16 +122,16 @@ spec fn has_failed_alone(victim: Str) -> Bool {
   }
 }
 
-fn Judge.judge(self, book: Logbook, name: Str) -> Verdict {
+// Once there's a `failed_start`, no test is tried again.
+fn Judge.judge(self, book: Logbook, name: Str, edit failed_start: FailedStart?) -> Verdict {
   // No retry turns a failure into a pass.
-  claim if succeeds {
-    (result is :passed) == (book.run_of(name).outcome is :passed)
-  }
+  claim if succeeds { (result is :passed) == passed_as_dealt(book, name) }
 
-  // Any other verdict is the one that `diagnose` gave this test, and no retry is made elsewhere.
+  // A judged failure has the verdict that `diagnose` gave this test, and no retry is made
+  // elsewhere.
   claim never uses replay except [Judge.diagnose]
   claim Judge.diagnose.calls.size <= 1
-  claim if succeeds and result is not :passed {
+  claim if succeeds and result is :broken(_) | :erratic(_, _) | :spoiled(_) {
     any Judge.diagnose(victim: diagnosed) returned verdict {
       diagnosed == name and verdict == result
     }
@@ -126,15 +151,18 @@ fn Judge.judge(self, book: Logbook, name: Str) -> Verdict {
 
   claim if succeeds and result is :spoiled(blame) { explains(blame, book.run_of(name).outcome) }
 
-  match book.run_of(name).outcome {
-    :passed => :passed
-    :failed(failure) => @diagnose(name, failure, book.predecessors(name))
+  if not book.has(name) { return :unjudged(none) }
+  :failed(failure) = book.run_of(name).outcome else return :passed
+  if failed_start is not none { return :unjudged(failure) }
+  @diagnose(name, failure, book.predecessors(name)) catch FailedStart(reason) {
+    failed_start = reason
+    :unjudged(failure)
   }
 }
 
 // `history` is what the victim's worker had run before it failed.
 fn Judge.diagnose(self, victim: Str, failure: Failure, history: [Text]) -> Verdict {
-  claim if succeeds { result is not :passed }
+  claim if succeeds { result is :broken(_) | :erratic(_, _) | :spoiled(_) }
 
   // A broken test has failed alone, and never passed.
   claim if succeeds and result is :broken(_) {

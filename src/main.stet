@@ -8,7 +8,8 @@ import ./judge { Judge, Repeats }
 import ./report
 import ./test_list
 import ./timings
-import ./worker { Recipe, Trouble, Worker }
+import ./verdict { Finding }
+import ./worker { Canceled, FailedStart, Recipe, Worker }
 
 // Deals tests to persistent workers, and finds which earlier tests make a later one fail.
 data Options {
@@ -63,20 +64,22 @@ fn run(options: Options) -> u8 {
   claim io.write_stdout.calls.size <= 1
   claim if succeeds { io.write_stdout returned _ }
   claim before io.write_stdout(printed) {
-    any Judge.judge_all(_, book, names) returned findings {
-      printed == report.render(findings).bytes
+    any Judge.judge_all(_, book, names) returned judgment {
+      printed == report.render(judgment.findings).bytes
         and read_names returned names
-        and dealer.deal returned book
+        and any dealer.deal returned dealing { dealing.book == book }
     }
   }
 
   // Once a worker has got ready, only a cancel can keep that report from being written.
-  claim Worker.start never returned _ or io.write_stdout called or fails Trouble.canceled
+  claim Worker.start never returned _ or io.write_stdout called or fails Canceled(_)
 
-  // The exit code is 0 if every test passed, and otherwise 1.
+  // The exit code is 0 if every test passed, 2 if any is unjudged, and otherwise 1.
   claim if succeeds {
-    any Judge.judge_all returned findings {
-      result == if every finding in findings { finding.verdict is :passed } { 0 } else { 1 }
+    any Judge.judge_all returned judgment {
+      result <= 2
+        and (result == 0) == (every finding in judgment.findings { finding.verdict is :passed })
+        and (result == 2) == (any finding in judgment.findings { finding.verdict is :unjudged(_) })
     }
   }
 
@@ -89,24 +92,35 @@ fn run(options: Options) -> u8 {
   names = read_names(options.tests?.path())
   jobs: Jobs = options.jobs else cores.count()
   times_file: Path = options.times?.path() else ".spoiled-times.json"
-  book = dealer.deal(recipe, timings.load(times_file).longest_first(names), jobs)
+  dealing = dealer.deal(recipe, timings.load(times_file).longest_first(names), jobs)
 
   // The verdicts don't depend on this, so it doesn't stop a run in a folder that's read-only.
-  timings.record(times_file, book) catch e { Log.line("spoiled: the times weren't saved: {e}") }
+  timings.record(times_file, dealing.book) catch e {
+    Log.line("spoiled: the times weren't saved: {e}")
+  }
 
-  findings = Judge { recipe, repeats: options.repeats }.judge_all(book, names)
-  io.write_stdout(report.render(findings))
+  judgment = Judge { recipe, repeats: options.repeats }.judge_all(dealing.book, names)
+  if (dealing.failed_start else judgment.failed_start) is some(first) { complain(first) }
+  io.write_stdout(report.render(judgment.findings))
+  exit_code(judgment.findings)
+}
+
+fn exit_code(findings: [Finding]) -> u8 {
+  if findings.any(finding => finding.verdict is :unjudged(_)) { return 2 }
   if findings.all(finding => finding.verdict is :passed) { 0 } else { 1 }
+}
+
+fn complain(failed_start: FailedStart) {
+  Log.line("spoiled: {failed_start}")
+  if failed_start is :never_ready(failure) {
+    for line in report.quote(failure.output) { io.print_error(line) }
+  }
 }
 
 fn main() -> u8 {
   options = cli.read<Options>("spoiled") catch e { return cli.report(e) }
   run(options) catch e {
-    Log.line("spoiled: {e}")
-    if e is Trouble(:never_ready(failure)) {
-      for line in report.quote(failure.output) { io.print_error(line) }
-    }
-
+    if e is FailedStart(first) { complain(first) } else { Log.line("spoiled: {e}") }
     2
   }
 }

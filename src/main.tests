@@ -360,6 +360,42 @@ test "a lock that's leaked in one victim's replay doesn't spoil another's retrie
   })
 }
 
+test "a worker that's slow to fail keeps no test from the one that's ready" with scenarios {
+  // No third worker could start, so the one that's ready has to take both tests, in order.
+  starts: List<Start> = each([:dies_late, :quick], [:quick, :hangs])
+  with_starts(starts + [Start.dies], () => {
+    result = run_suite("a b", "-j 2")
+    expect result.exit_code == 0 and result.stdout.starts_with("passed a\npassed b\n")
+    expect Witness.hands().flat_map(hand => hand.names) == ["a", "b"]
+  })
+}
+
+test "the start that's described is the first to fail" with scenarios {
+  third = each(Start.quick, Start.dies_late)
+  with_starts([:dies_late, :dies, third, :dies], () => {
+    expect run_suite("a b fail", "-j 3").stderr
+      == refusal("a worker exited with code 7 before it said that it was ready").stderr
+        + "    | worker 1 won't start\n"
+  })
+}
+
+test "a start that fails at any step of the search leaves the victim unjudged" with scenarios {
+  // After the dealing come three retries, the history, its two halves, and three pairs to confirm.
+  good = each(1..=12)
+  with_starts(List.filled(good, Start.quick) + [each(Start.dies, Start.hangs)], () => {
+    result = run_suite("set:x a hates:x")
+    expect result.exit_code == 2 and Witness.hands().size == good + 1
+    expect result.stdout.ends_with("2 passed, 0 broken, 0 erratic, 0 spoiled, 1 unjudged\n")
+  })
+}
+
+test "no worker is started once the deck is empty" with scenarios {
+  with_tool(() => {
+    expect verdicts("a exit:1") == ["passed a", "broken exit:1"]
+    expect Witness.hands().count(hand => not hand.is_retry) == 1
+  })
+}
+
 // A worker that hangs is killed, which hides its leaving from the witness.
 type EarlyStarts = List<Start> where it.size <= 5 and not it.has(:hangs)
 

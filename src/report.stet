@@ -5,7 +5,7 @@ import ./outcome { Failure }
 import ./verdict { Finding, Verdict }
 
 // The report's sections, in order. Those that need attention come last, where they stay on screen.
-type Section = passed | broken | erratic | spoiled
+type Section = passed | broken | erratic | spoiled | unjudged
 
 fn section_of(conclusion: Verdict) -> Section {
   match conclusion {
@@ -13,6 +13,7 @@ fn section_of(conclusion: Verdict) -> Section {
     :broken(_) => :broken
     :erratic(_, _) => :erratic
     :spoiled(_) => :spoiled
+    :unjudged(_) => :unjudged
   }
 }
 
@@ -31,6 +32,7 @@ spec fn statements(finding: Finding) -> [Text] {
     :broken(_) => ["broken {finding.name}"]
     :erratic(_, _) => ["erratic {finding.name}"]
     :spoiled(blame) => ["spoiled {finding.name}"] + blame.culprits.map(name => "    by {name}")
+    :unjudged(_) => ["unjudged {finding.name}"]
   }
 }
 
@@ -42,6 +44,7 @@ spec fn in_report_order(findings: [Finding]) -> [Finding] {
     + members(findings, :broken)
     + members(findings, :erratic)
     + members(findings, :spoiled)
+    + members(findings, :unjudged)
 }
 
 spec fn members(findings: [Finding], section: Section) -> [Finding] {
@@ -81,6 +84,7 @@ fn report_lines(findings: [Finding]) -> List<Text> {
     members(findings, :passed) + members(findings, :broken) + members(findings, :erratic)
   )
   lines.append(section_lines(findings, :spoiled))
+  lines.append(section_lines(findings, :unjudged))
   lines.push(summary(findings))
   lines
 }
@@ -102,8 +106,9 @@ fn section_lines(findings: [Finding], section: Section) -> List<Text> {
 fn summary(findings: [Finding]) -> Text {
   claim is_remark(result)
 
-  totals = Section.all.map(section => {
+  totals = Section.all.filter_map(section => {
     count = findings.count(finding => section_of(finding.verdict) == section)
+    if section is :unjudged and count == 0 { return none }
     "{count.with_commas()} {section.name}"
   })
 
@@ -129,6 +134,9 @@ fn remarks(conclusion: Verdict) -> List<Text> {
     :broken(failure) => ["    It fails alone too."] + describe(failure)
     :erratic(failure, doubt) => ["    {doubt.explanation}"] + describe(failure)
     :spoiled(blame) => describe(blame.failure)
+    :unjudged(none) => ["    It was never run, because no worker could be started."]
+    :unjudged(some(failure)) =>
+      ["    It failed, and no worker could be started to find out why."] + describe(failure)
   }
 }
 

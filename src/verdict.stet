@@ -3,7 +3,12 @@ import ./outcome { Failure }
 
 pub data Finding { name: Text, verdict: Verdict }
 
-pub type Verdict = passed | broken(Failure) | erratic(Failure, Doubt) | spoiled(Blame)
+pub type Verdict =
+  | passed
+  | broken(Failure)
+  | erratic(Failure, Doubt)
+  | spoiled(Blame)
+  | unjudged(Failure?)  // how it failed when it was dealt, or none if it never was
 
 // Running `culprits` in order on a fresh worker, and then the victim, gave `failure`.
 pub data Blame { culprits: List<Text>, failure: Failure }

@@ -25,18 +25,24 @@ const grace = 2s
 // How to start a worker. `time_limit` applies to starting up, and then to each test.
 pub data Recipe { program: Setting, arguments: List<Text>, time_limit: Duration }
 
-// A problem that's no test's verdict, and so ends the whole run.
-pub type Trouble = cannot_start(LogLine) | never_ready(Failure) | canceled
+// Why a worker didn't get ready. That's no test's failure.
+pub type FailedStart = cannot_start(LogLine) | never_ready(Failure)
 
-pub Trouble is Shown {
+pub FailedStart is Shown {
   fn text(self) -> LogLine {
     match self {
       :cannot_start(reason) => "can't start a worker: {reason}"
       :never_ready(failure) =>
         "a worker {system.unquoted_line(failure.cause.describe())} before it said that it was ready"
-      :canceled => "the run was canceled"
     }
   }
+}
+
+// This ends the whole run.
+pub data Canceled {}
+
+pub Canceled is Shown {
+  fn text(self) -> LogLine { "the run was canceled" }
 }
 
 // This is a port so that tests can stand something else in for a pipe.
@@ -70,7 +76,7 @@ pub fn Worker.start(recipe: Recipe) -> Worker {
 
   worker = spawn(recipe)
   if worker.observe(() => worker.wait_until_ready()) is :failed(failure) {
-    fail Trouble.never_ready(failure)
+    fail FailedStart.never_ready(failure)
   }
 
   worker
@@ -134,8 +140,8 @@ fn spawn(recipe: Recipe) -> Worker {
 
   child = match exec.start(exec.any_program(recipe.program, recipe.arguments), options) {
     :started(started) => started
-    :not_runnable => fail Trouble.cannot_start("{recipe.program}: it isn't a program")
-    :failed(reason) => fail Trouble.cannot_start("{recipe.program}: {reason}")
+    :not_runnable => fail FailedStart.cannot_start("{recipe.program}: it isn't a program")
+    :failed(reason) => fail FailedStart.cannot_start("{recipe.program}: {reason}")
   }
 
   output = Exec.stream(child, :output) else panic("the output is a pipe")
@@ -146,7 +152,7 @@ fn spawn(recipe: Recipe) -> Worker {
 fn open_pipe() -> (net.Conn, net.Conn) {
   match Pipes.open() {
     :ok(reader, writer) => (reader, writer)
-    :failed(reason) => fail Trouble.cannot_start("no pipe: {reason}")
+    :failed(reason) => fail FailedStart.cannot_start("no pipe: {reason}")
   }
 }
 
@@ -163,7 +169,7 @@ fn Worker.observe(self, exchange: concurrent fn() -> Cause?) -> Outcome {
   )
 
   // A cancel ends waits as the time limit does, and mustn't be held against the test.
-  if tasks.is_canceled() { fail Trouble.canceled }
+  if tasks.is_canceled() { fail Canceled {} }
   :failed(Failure { cause: problem else return :passed, output: printed.utf8_lossy() })
 }
 

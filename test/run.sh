@@ -115,6 +115,7 @@ for names in 'exits true' 'true false'; do
   printf '%s\n' $names > list
   expect_exit 2 "$PROGRAM" -j 1 --tests list sh -c '[ -e started ] && exit 7; : > started; . ./worker.sh'
   expect_text err 'a worker exited with code 7 before it said that it was ready'
-  diff /dev/null out
+  expect_text out '0 broken, 0 erratic, 0 spoiled'
+  expect_line out "unjudged ${names#* }"
 done
 all_ended

@@ -95,7 +95,7 @@ fn Sightings.most_at_once(self) -> Int { @peak }
 
 // `starts` says how the first workers start, and any others are quick.
 pub fn work(starts: [Start] = []) -> u8 {
-  // The times are saved between the dealing and the retries, so this holds for a test's first run.
+  // The times are saved between the dealing and the retries, so this needs a fresh folder.
   is_retry = io.exists(".spoiled-times.json") catch _ { return 1 }
   (worker, start) = Witness.arrive(is_retry, starts)
   if start.delay > 0s { _ = tasks.sleep(start.delay) }

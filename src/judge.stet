@@ -80,8 +80,13 @@ pub fn Judge.judge_all(self, book: Logbook, names: [Text]) -> Judgment {
   // After a failed start, no more workers are started.
   claim before Worker.start(_) { Worker.start never failed _ }
 
-  var failed_start: FailedStart? = none
-  findings = names.map(name => Finding { name, verdict: @judge(book, name, edit failed_start) })
+  var blamed = Set<Text>(), failed_start: FailedStart? = none
+  findings = names.map(name => {
+    conclusion = @judge(book, name, blamed, edit failed_start)
+    if conclusion is :spoiled(blame) { blamed.extend(blame.culprits) }
+    Finding { name, verdict: conclusion }
+  })
+
   Judgment { findings, failed_start }
 }
 
@@ -123,7 +128,13 @@ spec fn has_failed_alone(victim: Str) -> Bool {
 }
 
 // Once there's a `failed_start`, no test is tried again.
-fn Judge.judge(self, book: Logbook, name: Str, edit failed_start: FailedStart?) -> Verdict {
+fn Judge.judge(
+  self,
+  book: Logbook,
+  name: Str,
+  blamed: Set<Text>,
+  edit failed_start: FailedStart?,
+) -> Verdict {
   // No retry turns a failure into a pass.
   claim if succeeds { (result is :passed) == passed_as_dealt(book, name) }
 
@@ -154,14 +165,21 @@ fn Judge.judge(self, book: Logbook, name: Str, edit failed_start: FailedStart?) 
   if not book.has(name) { return :unjudged(none) }
   :failed(failure) = book.run_of(name).outcome else return :passed
   if failed_start is not none { return :unjudged(failure) }
-  @diagnose(name, failure, book.predecessors(name)) catch FailedStart(reason) {
+  @diagnose(name, failure, book.predecessors(name), blamed) catch FailedStart(reason) {
     failed_start = reason
     :unjudged(failure)
   }
 }
 
-// `history` is what the victim's worker had run before it failed.
-fn Judge.diagnose(self, victim: Str, failure: Failure, history: [Text]) -> Verdict {
+// `history` is what the victim's worker had run before it failed, and `blamed` has the culprits of
+// the victims that were judged before it.
+fn Judge.diagnose(
+  self,
+  victim: Str,
+  failure: Failure,
+  history: [Text],
+  blamed: Set<Text>,
+) -> Verdict {
   claim if succeeds { result is :broken(_) | :erratic(_, _) | :spoiled(_) }
 
   // A broken test has failed alone, and never passed.
@@ -205,6 +223,17 @@ fn Judge.diagnose(self, victim: Str, failure: Failure, history: [Text]) -> Verdi
 
   if not passes { return :broken(failure) }
   if history.is_empty() { return :erratic(failure, :no_history) }
+
+  // One culprit often has many victims, and trying it first saves each of them the whole search.
+  known = history.filter(name => blamed.has(name))
+  if not known.is_empty() and @reproduce(known, victim, failure.cause) is not none {
+    match @search(known, victim, failure.cause) {
+      :confirmed(blame) => return :spoiled(blame)
+      :failed_alone => return :erratic(failure, :not_confirmed)  // No other search can undo that.
+      :not_reproduced => {}
+    }
+  }
+
   match replay(@recipe, history, victim) {
     some(:failed(seen)) if seen.cause == failure.cause => {}
     some(:failed(_)) => return :erratic(failure, :other_failure)
@@ -212,21 +241,32 @@ fn Judge.diagnose(self, victim: Str, failure: Failure, history: [Text]) -> Verdi
     none => return :erratic(failure, :not_reached)
   }
 
-  suspects = shrink(history, shorter => @reproduce(shorter, victim, failure.cause) is not none)
-  :spoiled(@confirm(suspects, victim, failure.cause) else return :erratic(failure, :not_confirmed))
+  match @search(history, victim, failure.cause) {
+    :confirmed(blame) => :spoiled(blame)
+    :failed_alone | :not_reproduced => :erratic(failure, :not_confirmed)
+  }
+}
+
+type Confirmation = confirmed(Blame) | not_reproduced | failed_alone
+
+// Shortens a `sequence` that has reproduced the failure, and confirms what's left of it.
+fn Judge.search(self, sequence: [Text], victim: Str, cause: Cause) -> Confirmation {
+  suspects = shrink(sequence, shorter => @reproduce(shorter, victim, cause) is not none)
+  @confirm(suspects, victim, cause)
 }
 
 // A test that fails by chance can lead the search to innocent suspects, so they're tried afresh.
 // Runs with and without them alternate, so that a brief outage can't look like their doing.
-fn Judge.confirm(self, suspects: [Text], victim: Str, cause: Cause) -> Blame? {
+fn Judge.confirm(self, suspects: [Text], victim: Str, cause: Cause) -> Confirmation {
   var reproduced: Failure? = none
   for _ in 0..@repeats {
-    failure = try @reproduce(suspects, victim, cause)
-    if not @passes_alone(victim) { return none }
+    failure = @reproduce(suspects, victim, cause) else return :not_reproduced
+    if not @passes_alone(victim) { return :failed_alone }
     reproduced = failure
   }
 
-  Blame { culprits: suspects, failure: reproduced else panic("there is at least one repeat") }
+  failure = reproduced else panic("there is at least one repeat")
+  :confirmed(Blame { culprits: suspects, failure })
 }
 
 // Leaving tests out can make the victim fail in a new way, which isn't the failure to be explained.

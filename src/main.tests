@@ -236,6 +236,60 @@ test "a predecessor that dies in a replay hasn't reproduced anything" with scena
   })
 }
 
+// Returns what each worker that retried `victim` was given before it, joined by spaces.
+fn replays_of(victim: Str) -> List<Text> {
+  Witness.hands()
+    .filter(hand => hand.is_retry and hand.names.last() == victim)
+    .map(hand => hand.names[..hand.names.size - 1].join(" "))
+}
+
+test "known culprits are replayed first, in the order they ran, and then shortened" with scenarios {
+  with_tool(() => {
+    printed = report_on("set:x a set:y b hates:y hates:x hates:y+again")
+    expect culprits_of("hates:y+again", printed) == ["set:y"]
+    expect replays_of("hates:y+again")
+      == ["", "", "", "set:x set:y", "set:y", "set:y", "", "set:y", "", "set:y", ""]
+  })
+}
+
+test "the whole history is searched if the known culprits aren't enough" with scenarios {
+  with_tool(() => {
+    expect blamed("set:x a set:y hates:x hates:x,y") == ["set:x", "set:x", "set:y"]
+    expect blamed("set:x a set:y hates:x hates:y") == ["set:x", "set:y"]
+
+    // After the known culprit alone, the victim fails in another way.
+    expect blamed("set:x hates:x unset:x set:y dies_of:x+hates:y") == ["set:x", "set:y"]
+  })
+}
+
+// The runs are the first one, three alone, the known culprit, and then three pairs to confirm it.
+test "the whole history is searched if a known culprit stops reproducing the failure"
+    with scenarios {
+  results = each("PPPPFP", "PPPPFFPP", "PPPPFFPFPP")
+  with_tool(() => {
+    expect blamed("set:x set:y hates:x hates:y+runs:{results}") == ["set:x", "set:y"]
+  })
+}
+
+test "a victim that fails alone as a known culprit is confirmed isn't blamed on another"
+    with scenarios {
+  results = each("PPPPFFFP", "PPPPFFPFPFFP")
+  with_tool(() => {
+    printed = report_on("set:x set:y hates:x hates:y+runs:{results}")
+    expect printed.contains("erratic hates:y+runs:{results}\n    It failed again after earlier")
+  })
+}
+
+test "a known culprit that ran on another worker isn't replayed" with scenarios {
+  names: List<Text> = ["set:x+sleep:10", "set:x+sleep:15", "hates:x+sleep:30", "hates:x"]
+  with_tool(() => {
+    printed = report_on(names.join(" "), "-j 2")
+    expect culprits_of(names[2], printed) == [names[0]]
+    expect replays_of(names[3]).all(earlier => earlier is "" | "set:x+sleep:15")
+    expect_truthful(printed, names)
+  })
+}
+
 // `alone` is the verdict of a test that nothing has spoiled.
 table Kind | steps: Str        | alone: Str {
   quiet    | "sleep:1"         | "passed"

@@ -60,6 +60,16 @@ pub fn deal(recipe: Recipe, names: [Text], jobs: Jobs) -> Dealing {
 
   with Deck = Undealt { names } {
     seats = tasks.map_index(min(jobs, names.size), _ => fill_seat(recipe))
+    prove every use_worker returned history {
+      any seat in seats { seat.histories.has(history) }
+    }
+
+    prove every seat in seats {
+      every history in seat.histories { use_worker returned history }
+    }
+
+    prove every fill_seat returned seat { seats.has(seat) }
+    prove Worker.start never returned _ or any seat in seats { not seat.histories.is_empty() }
     lost = seats.filter(seat => seat.failed_start is not none)
     failed_start = lost.min_by(seat => seat.ended)?.failed_start
     book = Logbook.new(seats.flat_map(seat => seat.histories))
@@ -85,12 +95,19 @@ fn fill_seat(recipe: Recipe) -> Seat {
   }
 
   // After a failed start, there's one worker fewer.
-  claim before Worker.start(_) { Worker.start never failed _ }
+  claim before Worker.start(_) { Worker.start never failed FailedStart(_) }
 
   // No worker's history is dropped.
   claim if succeeds {
     every use_worker returned history { result.histories.has(history) }
   }
+
+  claim if succeeds {
+    every history in result.histories { use_worker returned history }
+  }
+
+  // A worker that got ready has a history.
+  claim if succeeds and result.histories.is_empty() { Worker.start never returned _ }
 
   var histories = List<History>()
   while not Deck.is_empty() {

@@ -1,6 +1,6 @@
 // The experiment that every verdict on a failed test rests on.
 import ./outcome { Outcome }
-import ./worker { Recipe, Worker }
+import ./worker { FailedStart, Recipe, Worker }
 
 // Runs `predecessors` and then `victim` on a fresh worker, and returns the victim's outcome. That's
 // none if a predecessor ended the worker, which says nothing about the victim.
@@ -22,6 +22,9 @@ pub fn replay(recipe: Recipe, predecessors: [Text], victim: Str) -> Outcome? {
   }
 
   claim if succeeds and predecessors.is_empty() { result is not none }
+
+  // A worker that doesn't start gives no outcome, so it can't be taken for the victim's failure.
+  claim (fails FailedStart(_)) == Worker.start failed FailedStart(_)
 
   // A worker that has ended isn't given another test.
   claim before Worker.run(_, _) {

@@ -78,14 +78,16 @@ pub fn Judge.judge_all(self, book: Logbook, names: [Text]) -> Judgment {
   }
 
   // After a failed start, no more workers are started.
-  claim before Worker.start(_) { Worker.start never failed _ }
+  claim before Worker.start(_) { not has_start_failed() }
 
-  var blamed = Set<Text>(), failed_start: FailedStart? = none
-  findings = names.map(name => {
+  var findings = List<Finding>(), blamed = Set<Text>(), failed_start: FailedStart? = none
+  for name in names {
+    invariant (failed_start is not none) == has_start_failed()
+
     conclusion = @judge(book, name, blamed, edit failed_start)
     if conclusion is :spoiled(blame) { blamed.extend(blame.culprits) }
-    Finding { name, verdict: conclusion }
-  })
+    findings.push(Finding { name, verdict: conclusion })
+  }
 
   Judgment { findings, failed_start }
 }
@@ -94,10 +96,13 @@ spec fn passed_as_dealt(book: Logbook, name: Str) -> Bool {
   book.has_run(name) and book.run_of(name).outcome is :passed
 }
 
+spec fn has_start_failed() -> Bool { Worker.start failed FailedStart(_) }
+
 spec fn is_excused(book: Logbook, name: Str, dealt: Failure?) -> Bool {
-  match dealt {
-    none => not book.has_run(name)
-    some(failure) => book.run_of(name).outcome == :failed(failure) and Worker.start failed _
+  if dealt is some(failure) {
+    book.run_of(name).outcome == :failed(failure) and Worker.start failed FailedStart(_)
+  } else {
+    not book.has_run(name)
   }
 }
 
@@ -124,6 +129,12 @@ spec fn has_passed_alone(victim: Str) -> Bool {
 spec fn has_failed_alone(victim: Str) -> Bool {
   any replay(_, earlier, name) returned outcome {
     earlier.is_empty() and name == victim and outcome is some(:failed(_))
+  }
+}
+
+spec fn has_only_passed_alone() -> Bool {
+  every replay(_, earlier, _) returned outcome {
+    not earlier.is_empty() or outcome is some(:passed)
   }
 }
 
@@ -162,6 +173,20 @@ fn Judge.judge(
 
   claim if succeeds and result is :spoiled(blame) { explains(blame, book.run_of(name).outcome) }
 
+  // A failed start leaves this test unjudged, and is the last start.
+  claim if succeeds and has_start_failed() { result is :unjudged(some(_)) }
+  claim if succeeds {
+    (failed_start is not none) == (old failed_start is not none or has_start_failed())
+  }
+
+  claim before Worker.start(_) { old failed_start is none and not has_start_failed() }
+
+  // Nothing else does, unless it was never dealt.
+  claim if succeeds { (result is :unjudged(none)) == not book.has_run(name) }
+  claim if succeeds and result is :unjudged(some(failure)) {
+    book.run_of(name).outcome == :failed(failure) and failed_start is not none
+  }
+
   if not book.has(name) { return :unjudged(none) }
   :failed(failure) = book.run_of(name).outcome else return :passed
   if failed_start is not none { return :unjudged(failure) }
@@ -181,6 +206,10 @@ fn Judge.diagnose(
   blamed: Set<Text>,
 ) -> Verdict {
   claim if succeeds { result is :broken(_) | :erratic(_, _) | :spoiled(_) }
+
+  // A failed start ends it with no verdict.
+  claim (fails FailedStart(_)) == has_start_failed()
+  claim before Worker.start(_) { not has_start_failed() }
 
   // A broken test has failed alone, and never passed.
   claim if succeeds and result is :broken(_) {
@@ -205,11 +234,7 @@ fn Judge.diagnose(
   claim if succeeds and result is :spoiled(blame) { blame.failure.cause == failure.cause }
 
   // Nobody is blamed for a test that was seen to fail all by itself.
-  claim if succeeds and result is :spoiled(_) {
-    every replay(_, earlier, _) returned outcome {
-      not earlier.is_empty() or outcome is some(:passed)
-    }
-  }
+  claim if succeeds and result is :spoiled(_) { has_only_passed_alone() }
 
   // Somebody is named, and never a test that hadn't run yet or that ran on another worker.
   claim if succeeds and result is :spoiled(blame) {
@@ -218,22 +243,35 @@ fn Judge.diagnose(
 
   passes = @passes_alone(victim)
   for _ in 1..@repeats {
+    invariant every replay(_, earlier, name) returned outcome {
+      earlier.is_empty()
+        and name == victim
+        and outcome is some(seen)
+        and (seen is :passed) == passes
+    }
+
     if @passes_alone(victim) != passes { return :erratic(failure, :mixed_alone) }
   }
 
   if not passes { return :broken(failure) }
   if history.is_empty() { return :erratic(failure, :no_history) }
 
+  prove has_only_passed_alone()
+
   // One culprit often has many victims, and trying it first saves each of them the whole search.
   known = history.filter(name => blamed.has(name))
   if not known.is_empty() and @reproduce(known, victim, failure.cause) is not none {
     match @search(known, victim, failure.cause) {
-      :confirmed(blame) => return :spoiled(blame)
+      :confirmed(blame) => {
+        proof shrinker.drawing_twice_keeps_order(history, blamed, blame.culprits)
+        return :spoiled(blame)
+      }
       :failed_alone => return :erratic(failure, :not_confirmed)  // No other search can undo that.
       :not_reproduced => {}
     }
   }
 
+  prove has_only_passed_alone()
   match replay(@recipe, history, victim) {
     some(:failed(seen)) if seen.cause == failure.cause => {}
     some(:failed(_)) => return :erratic(failure, :other_failure)
@@ -251,6 +289,19 @@ type Confirmation = confirmed(Blame) | not_reproduced | failed_alone
 
 // Shortens a `sequence` that has reproduced the failure, and confirms what's left of it.
 fn Judge.search(self, sequence: [Text], victim: Str, cause: Cause) -> Confirmation {
+  proved require not sequence.is_empty()
+  claim if succeeds and result is :confirmed(blame) {
+    not blame.culprits.is_empty() and is_drawn_from(blame.culprits, sequence)
+  }
+
+  claim if succeeds and result is :confirmed(blame) {
+    was_reproduced(blame, victim) and blame.failure.cause == cause
+  }
+
+  claim if succeeds and result is not :failed_alone { has_only_passed_alone() }
+  claim (fails FailedStart(_)) == has_start_failed()
+  claim before Worker.start(_) { not has_start_failed() }
+
   suspects = shrink(sequence, shorter => @reproduce(shorter, victim, cause) is not none)
   @confirm(suspects, victim, cause)
 }

@@ -84,6 +84,12 @@ fn report_lines(findings: [Finding]) -> List<Text> {
     members(findings, :passed) + members(findings, :broken) + members(findings, :erratic)
   )
   lines.append(section_lines(findings, :spoiled))
+  prove without_remarks(lines) == all_statements(
+    members(findings, :passed)
+      + members(findings, :broken)
+      + members(findings, :erratic)
+      + members(findings, :spoiled)
+  )
   lines.append(section_lines(findings, :unjudged))
   lines.push(summary(findings))
   lines

@@ -44,6 +44,11 @@ pub fn shrink<E>(history: [Text], reproduces: fn([Text]) -> Bool fails E) -> Lis
   kept
 }
 
+pub proof fn drawing_twice_keeps_order(history: [Text], chosen: Set<Text>, names: [Text]) {
+  require is_drawn_from(names, history.filter(name => chosen.has(name)))
+  claim is_drawn_from(names, history)
+}
+
 proof fn dropping_keeps_order(
   history: [Text],
   kept: [Text],

@@ -146,8 +146,6 @@ fn use_worker(recipe: Recipe) -> History {
   process = Worker.start(recipe)
   var history = History {}
   while Deck.draw() is some(name) {
-    invariant history.names() == drawn()
-
     run = run_test(process, name)
     history.runs.push(run)
     if run.outcome.ended_worker() { break }

@@ -85,3 +85,18 @@ broken sleep 0.4; false
 
 3 tests: 2 passed, 1 broken, 0 erratic, 0 spoiled
 END
+
+# The worker's program is gone, so there's no process to wait for.
+{ echo '#!/bin/sh'; cat worker.sh; } > vanishing
+chmod +x vanishing
+printf '%s\n' true 'rm vanishing; false' | expect_exit 2 "$PROGRAM" -j 1 ./vanishing
+expect_text err "can't start a worker"
+expect_line out '2 tests: 1 passed, 0 broken, 0 erratic, 0 spoiled, 1 unjudged'
+
+# There aren't enough open files for every job, and those that start take all the tests.
+make_worker < /dev/null
+seq -f 'sleep 0.1 # %g' 100 > list
+(ulimit -n 128; "$PROGRAM" -j 100 --tests list sh worker.sh > out 2> err)
+expect_line out '100 tests: 100 passed, 0 broken, 0 erratic, 0 spoiled'
+expect_text err "can't start a worker"
+[ "$(wc -l < err)" = 1 ]

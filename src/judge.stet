@@ -1,9 +1,10 @@
 // Gives each test its verdict, by trying the ones that failed again on fresh workers.
+import ./evidence { Evidence }
 import ./experiment { replay }
 import ./logbook { Logbook }
 import ./outcome { Cause, Failure, Outcome }
 import ./shrinker { is_drawn_from, shrink }
-import ./verdict { Blame, Finding, Verdict }
+import ./verdict { Blame, Finding, Progress, Verdict }
 import ./worker { FailedStart, Recipe, Worker }
 
 // How many times in a row an experiment has to come out the same way to be believed.
@@ -11,12 +12,12 @@ pub type Repeats = Int where it >= 1, "has to be at least 1"
 
 pub data Judge { recipe: Recipe, repeats: Repeats }
 
-// `failed_start` is the one that put an end to the retries, if any did.
+// `failed_start` is the one that put an end to the sweeps or the retries, if any did.
 pub data Judgment { findings: List<Finding>, failed_start: FailedStart? }
 
 // Tests are judged one at a time. A replay runs culprits on purpose, and a lock or a port that they
 // leak would spoil a test that another worker was trying alone.
-pub fn Judge.judge_all(self, book: Logbook, names: [Text]) -> Judgment {
+pub fn Judge.judge_all(self, evidence: Evidence, names: [Text]) -> Judgment {
   // Each test gets exactly one verdict.
   claim if succeeds {
     result.findings.size == names.size
@@ -32,10 +33,10 @@ pub fn Judge.judge_all(self, book: Logbook, names: [Text]) -> Judgment {
     }
   }
 
-  // A test is called passed exactly if it passed when it was dealt.
+  // A test is called passed exactly if it passed when it was dealt, and in every sweep.
   claim if succeeds {
     every finding in result.findings {
-      (finding.verdict is :passed) == passed_as_dealt(book, finding.name)
+      (finding.verdict is :passed) == always_passed(evidence, finding.name)
     }
   }
 
@@ -56,35 +57,36 @@ pub fn Judge.judge_all(self, book: Logbook, names: [Text]) -> Judgment {
   claim if succeeds {
     every finding in result.findings {
       if finding.verdict is :spoiled(blame) {
-        is_drawn_from(blame.culprits, book.predecessors(finding.name))
+        ran_before_failure(blame.culprits, evidence, finding.name)
           and was_reproduced(blame, finding.name)
           and has_passed_alone(finding.name)
       }
     }
   }
 
-  // The culprits are blamed for the kind of failure that it had when it was dealt.
+  // The culprits are blamed for the kind of failure that it first had.
   claim if succeeds {
     every finding in result.findings {
-      if finding.verdict is :spoiled(blame) { explains(blame, book.run_of(finding.name).outcome) }
+      if finding.verdict is :spoiled(blame) { explains(blame, evidence, finding.name) }
     }
   }
 
   // A test is unjudged only if it was never dealt, or a start has failed.
   claim if succeeds {
     every finding in result.findings {
-      if finding.verdict is :unjudged(dealt) { is_excused(book, finding.name, dealt) }
+      if finding.verdict is :unjudged(progress) { is_excused(evidence, finding.name, progress) }
     }
   }
 
   // After a failed start, no more workers are started.
-  claim before Worker.start(_) { not has_start_failed() }
+  claim before Worker.start(_) { evidence.failed_start is none and not has_start_failed() }
 
-  var findings = List<Finding>(), blamed = Set<Text>(), failed_start: FailedStart? = none
+  var findings = List<Finding>(), blamed = Set<Text>(), failed_start = copy evidence.failed_start
   for name in names {
-    invariant (failed_start is not none) == has_start_failed()
+    invariant (failed_start is not none)
+      == (evidence.failed_start is not none or has_start_failed())
 
-    conclusion = @judge(book, name, blamed, edit failed_start)
+    conclusion = @judge(evidence, name, blamed, edit failed_start)
     if conclusion is :spoiled(blame) { blamed.extend(blame.culprits) }
     findings.push(Finding { name, verdict: conclusion })
   }
@@ -92,18 +94,34 @@ pub fn Judge.judge_all(self, book: Logbook, names: [Text]) -> Judgment {
   Judgment { findings, failed_start }
 }
 
-spec fn passed_as_dealt(book: Logbook, name: Str) -> Bool {
+spec fn always_passed(evidence: Evidence, name: Str) -> Bool {
+  passed_in(evidence.dealt, name) and every book in evidence.sweeps { passed_in(book, name) }
+}
+
+spec fn passed_in(book: Logbook, name: Str) -> Bool {
   book.has_run(name) and book.run_of(name).outcome is :passed
 }
 
 spec fn has_start_failed() -> Bool { Worker.start failed FailedStart(_) }
 
-spec fn is_excused(book: Logbook, name: Str, dealt: Failure?) -> Bool {
-  if dealt is some(failure) {
-    book.run_of(name).outcome == :failed(failure) and Worker.start failed FailedStart(_)
-  } else {
-    not book.has_run(name)
+spec fn is_excused(evidence: Evidence, name: Str, progress: Progress) -> Bool {
+  has_got_to(progress, evidence, name)
+    and (progress is not :failed(_)
+      or evidence.failed_start is not none
+      or Worker.start failed FailedStart(_))
+}
+
+spec fn has_got_to(progress: Progress, evidence: Evidence, name: Str) -> Bool {
+  match progress {
+    :never_dealt => not evidence.dealt.has_run(name)
+    :missed_sweep => evidence.first_failure(name) is none
+      and any book in evidence.sweeps { not book.has_run(name) }
+    :failed(failure) => evidence.first_failure(name) is some(first) and first.failure == failure
   }
+}
+
+spec fn ran_before_failure(culprits: [Text], evidence: Evidence, victim: Str) -> Bool {
+  evidence.first_failure(victim) is some(first) and is_drawn_from(culprits, first.history)
 }
 
 // Whether a replay of just these culprits has given the victim just this failure.
@@ -116,8 +134,8 @@ spec fn was_reproduced(blame: Blame, victim: Str) -> Bool {
   }
 }
 
-spec fn explains(blame: Blame, dealt: Outcome) -> Bool {
-  dealt is :failed(failure) and failure.cause == blame.failure.cause
+spec fn explains(blame: Blame, evidence: Evidence, victim: Str) -> Bool {
+  evidence.first_failure(victim) is some(first) and first.failure.cause == blame.failure.cause
 }
 
 spec fn has_passed_alone(victim: Str) -> Bool {
@@ -141,13 +159,13 @@ spec fn has_only_passed_alone() -> Bool {
 // Once there's a `failed_start`, no test is tried again.
 fn Judge.judge(
   self,
-  book: Logbook,
+  evidence: Evidence,
   name: Str,
   blamed: Set<Text>,
   edit failed_start: FailedStart?,
 ) -> Verdict {
   // No retry turns a failure into a pass.
-  claim if succeeds { (result is :passed) == passed_as_dealt(book, name) }
+  claim if succeeds { (result is :passed) == always_passed(evidence, name) }
 
   // A judged failure has the verdict that `diagnose` gave this test, and no retry is made
   // elsewhere.
@@ -159,9 +177,9 @@ fn Judge.judge(
     }
   }
 
-  // Only the tests that the logbook has before this one can be blamed for it.
+  // Only the tests that ran before its first failure can be blamed for it.
   claim if succeeds and result is :spoiled(blame) {
-    is_drawn_from(blame.culprits, book.predecessors(name))
+    ran_before_failure(blame.culprits, evidence, name)
   }
 
   // The evidence that `diagnose` finds is about this test.
@@ -171,28 +189,33 @@ fn Judge.judge(
     was_reproduced(blame, name) and has_passed_alone(name)
   }
 
-  claim if succeeds and result is :spoiled(blame) { explains(blame, book.run_of(name).outcome) }
+  claim if succeeds and result is :spoiled(blame) { explains(blame, evidence, name) }
 
   // A failed start leaves this test unjudged, and is the last start.
-  claim if succeeds and has_start_failed() { result is :unjudged(some(_)) }
+  claim if succeeds and has_start_failed() { result is :unjudged(:failed(_)) }
   claim if succeeds {
     (failed_start is not none) == (old failed_start is not none or has_start_failed())
   }
 
   claim before Worker.start(_) { old failed_start is none and not has_start_failed() }
 
-  // Nothing else does, unless it was never dealt.
-  claim if succeeds { (result is :unjudged(none)) == not book.has_run(name) }
-  claim if succeeds and result is :unjudged(some(failure)) {
-    book.run_of(name).outcome == :failed(failure) and failed_start is not none
+  // Nothing else does, unless it was never dealt or missed a sweep.
+  claim if succeeds {
+    (result is :unjudged(:never_dealt)) == not evidence.dealt.has_run(name)
   }
 
-  if not book.has(name) { return :unjudged(none) }
-  :failed(failure) = book.run_of(name).outcome else return :passed
-  if failed_start is not none { return :unjudged(failure) }
-  @diagnose(name, failure, book.predecessors(name), blamed) catch FailedStart(reason) {
+  claim if succeeds and result is :unjudged(progress) { has_got_to(progress, evidence, name) }
+  claim if succeeds and result is :unjudged(:failed(_)) { failed_start is not none }
+
+  if not evidence.dealt.has(name) { return :unjudged(:never_dealt) }
+  first = evidence.first_failure(name) else {
+    return if evidence.missed_sweep(name) { :unjudged(:missed_sweep) } else { :passed }
+  }
+
+  if failed_start is not none { return :unjudged(:failed(first.failure)) }
+  @diagnose(name, first.failure, first.history, blamed) catch FailedStart(reason) {
     failed_start = reason
-    :unjudged(failure)
+    :unjudged(:failed(first.failure))
   }
 }
 

@@ -4,6 +4,8 @@ import cores
 import error
 import io
 import ./dealer { Jobs }
+import ./evidence { Evidence }
+import ./hunt
 import ./judge { Judge, Repeats }
 import ./report
 import ./test_list
@@ -18,6 +20,7 @@ data Options {
   timeout: Timeout = 1m,  // the time limit for each test, and for a worker to get ready
   repeats: Repeats = 3,   // how many times each retry has to come out the same way
   times: cli.File?,       // where to keep how long each test took (default: .spoiled-times.json)
+  hunt: Bool,             // also run the tests in order and in reverse, to find lucky passes
   worker: cli.Setting,    // the program that runs the tests
   arguments: cli.Rest,    // its arguments
 }
@@ -30,6 +33,7 @@ Options is cli.Cli {
   timeout as "--timeout DURATION"
   repeats as "--repeats N"
   times as "--times FILE"
+  hunt as "--hunt"
   worker as "WORKER"
   arguments as "ARGUMENT"
 }
@@ -51,10 +55,11 @@ fn read_names(file: Path?) -> List<Text> {
 }
 
 fn run(options: Options) -> u8 {
-  // The listed tests are dealt once, in the order that the saved times give them.
-  claim dealer.deal.calls.size <= 1
+  // The listed tests are dealt once, in the order that the saved times give them. Only a hunt's two
+  // sweeps deal them again.
+  claim dealer.deal.calls.size <= if options.hunt { 3 } else { 1 }
   claim before dealer.deal(_, order, _) {
-    any timings.load returned saved {
+    dealer.deal called or any timings.load returned saved {
       any read_names returned names { order == saved.longest_first(names) }
     }
   }
@@ -64,10 +69,10 @@ fn run(options: Options) -> u8 {
   claim io.write_stdout.calls.size <= 1
   claim if succeeds { io.write_stdout returned _ }
   claim before io.write_stdout(printed) {
-    any Judge.judge_all(_, book, names) returned judgment {
+    any Judge.judge_all(_, evidence, names) returned judgment {
       printed == report.render(judgment.findings).bytes
         and read_names returned names
-        and any dealer.deal returned dealing { dealing.book == book }
+        and any dealer.deal returned dealing { dealing.book == evidence.dealt }
     }
   }
 
@@ -99,7 +104,13 @@ fn run(options: Options) -> u8 {
     Log.line("spoiled: the times weren't saved: {e}")
   }
 
-  judgment = Judge { recipe, repeats: options.repeats }.judge_all(dealing.book, names)
+  evidence = if options.hunt {
+    hunt.sweep_both_ways(recipe, dealing.book, names)
+  } else {
+    Evidence { dealt: dealing.book }
+  }
+
+  judgment = Judge { recipe, repeats: options.repeats }.judge_all(evidence, names)
   if (dealing.failed_start else judgment.failed_start) is some(first) { complain(first) }
   io.write_stdout(report.render(judgment.findings))
   exit_code(judgment.findings)

@@ -585,3 +585,96 @@ test "whatever fails, the saved times survive and a failed test doesn't pass" wi
     expect timed_tests() == ["old"] or timed_tests() == ["fail", "old"]
   })
 }
+
+const hunting = "--hunt -j 1"
+
+// Returns what each worker was given after the dealing, joined by spaces.
+fn later_hands() -> List<Text> {
+  Witness.hands().filter(hand => hand.is_retry).map(hand => hand.names.join(" "))
+}
+
+test "a hunt sweeps in the order of the list and then in reverse, on one worker" with scenarios {
+  jobs = each(1, 3)
+  with_tool(() => {
+    expect run_suite("b sleep:5 a", "--hunt -j {jobs}").exit_code == 0
+    expect later_hands() == ["b sleep:5 a", "a sleep:5 b"]
+    expect Witness.hands().all(hand => not hand.is_retry or hand.company == 0)
+  })
+}
+
+test "a sweep leaves out the tests that ended their worker as they were dealt" with scenarios {
+  with_tool(() => {
+    expect verdicts("a exit:1 fail sleep:61 b", hunting)
+      == ["passed a", "passed b", "broken exit:1", "broken fail", "broken sleep:61"]
+    expect later_hands()[..3] == ["a fail b", "b fail a", "exit:1"]
+  })
+}
+
+test "no worker is started for a sweep that has no tests" with scenarios {
+  with_tool(() => {
+    expect verdicts("exit:1", hunting) == ["broken exit:1"]
+    expect later_hands() == ["exit:1", "exit:1", "exit:1"]
+  })
+}
+
+test "a sweep goes on from the next test when one ends its worker" with scenarios {
+  with_tool(() => {
+    printed = report_on("a dies_of:x b set:x", hunting)
+    expect later_hands()[..3] == ["a dies_of:x b set:x", "set:x b dies_of:x", "a"]
+    expect printed.contains("dies_of:x\n    by set:x\n    The worker exited with code 9.\n")
+  })
+}
+
+test "a hunt finds victims on either side of their culprit, however they're dealt" with scenarios {
+  jobs = each(1, 2, 3)
+  with_tool(() => {
+    printed = report_on("hates:x+sleep:9 set:x+sleep:5 hates:x", "--hunt -j {jobs}")
+    for victim in ["hates:x+sleep:9", "hates:x"] {
+      expect culprits_of(victim, printed) == ["set:x+sleep:5"]
+    }
+  })
+}
+
+test "a hunt judges a test from its first failure" with scenarios {
+  // It fails after the first test, and dies after the last. Those with no saved time are dealt
+  // first.
+  (timed, culprit) = each((`"set:x":1`, "set:y"), (`"set:x":1,"set:y":1`, "set:x"))
+  with_tool(() => {
+    write_file(".spoiled-times.json", `{"milliseconds":{"hates:x+dies_of:y":2,` + timed + `}}`)
+    printed = report_on("set:x hates:x+dies_of:y set:y", hunting)
+    expect culprits_of("hates:x+dies_of:y", printed) == [culprit]
+  })
+}
+
+test "a sweep's times aren't saved" with scenarios {
+  with_tool(() => {
+    // In both sweeps, it dies before it gets to sleep.
+    _ = report_on("lives:PF+sleep:7", hunting)
+    expect saved_times().milliseconds.map((_, ms) => ms / 1000) == [7]
+  })
+}
+
+test "a worker that won't start for a sweep is the last, and leaves tests unjudged" with scenarios {
+  // The reverse sweep needs a second worker, for the first test.
+  (good, passed) = each((1, 0), (2, 0), (3, 1))
+  with_starts(List.filled(good, Start.quick) + [each(Start.dies, Start.hangs)], () => {
+    result = run_suite("a dies_of:x fail set:x", hunting)
+    expect result.exit_code == 2 and Witness.hands().size == good + 1
+    expect result.stderr.count("before it said that it was ready") == 1
+    expect result.stdout.contains("unjudged a\n    It passed, and no worker could be started to")
+    expect result.stdout.contains("unjudged fail\n    It failed, and no worker could be started")
+    expect result.stdout.contains("exited with code 9") == (good == 3)
+    expect result.stdout.ends_with(
+      "{passed} passed, 0 broken, 0 erratic, 0 spoiled, {4 - passed} unjudged\n"
+    )
+  })
+}
+
+test "a test that was never dealt isn't swept" with scenarios {
+  with_starts([:quick, :dies], () => {
+    result = run_suite("a exit:1 b", hunting)
+    expect later_hands()[..3] == ["a", "a", "exit:1"]
+    expect result.stdout.starts_with("passed a\n\nbroken exit:1\n")
+    expect result.stdout.contains("unjudged b\n    It was never run")
+  })
+}

@@ -140,8 +140,11 @@ fn remarks(conclusion: Verdict) -> List<Text> {
     :broken(failure) => ["    It fails alone too."] + describe(failure)
     :erratic(failure, doubt) => ["    {doubt.explanation}"] + describe(failure)
     :spoiled(blame) => describe(blame.failure)
-    :unjudged(none) => ["    It was never run, because no worker could be started."]
-    :unjudged(some(failure)) =>
+    :unjudged(:never_dealt) => ["    It was never run, because no worker could be started."]
+    :unjudged(:missed_sweep) => [
+      "    It passed, and no worker could be started to finish the hunt.",
+    ]
+    :unjudged(:failed(failure)) =>
       ["    It failed, and no worker could be started to find out why."] + describe(failure)
   }
 }

@@ -8,7 +8,13 @@ pub type Verdict =
   | broken(Failure)
   | erratic(Failure, Doubt)
   | spoiled(Blame)
-  | unjudged(Failure?)  // how it failed when it was dealt, or none if it never was
+  | unjudged(Progress)
+
+// How far a test had got when workers stopped starting.
+pub type Progress =
+  | never_dealt
+  | missed_sweep     // it has only passed
+  | failed(Failure)  // how it first failed
 
 // Running `culprits` in order on a fresh worker, and then the victim, gave `failure`.
 pub data Blame { culprits: List<Text>, failure: Failure }

@@ -1,0 +1,30 @@
+// What's known of the tests before any of them is judged.
+import ./logbook { Logbook }
+import ./outcome { Failure }
+import ./worker { FailedStart }
+
+pub data Evidence {
+  dealt: Logbook,
+  sweeps: List<Logbook> = [],         // both of a hunt's, even if one never began
+  failed_start: FailedStart? = none,  // the one that put an end to the sweeps, if any did
+}
+
+// `history` is what that worker had run before the test.
+pub data FirstFailure { failure: Failure, history: List<Text> }
+
+pub fn Evidence.first_failure(self, name: Str) -> FirstFailure? {
+  if failure_in(@dealt, name) is some(first) { return first }
+  for book in @sweeps {
+    if failure_in(book, name) is some(first) { return first }
+  }
+
+  none
+}
+
+fn failure_in(book: Logbook, name: Str) -> FirstFailure? {
+  if not book.has(name) { return none }
+  :failed(failure) = book.run_of(name).outcome else return none
+  FirstFailure { failure, history: book.predecessors(name) }
+}
+
+pub fn Evidence.missed_sweep(self, name: Str) -> Bool { @sweeps.any(book => not book.has(name)) }

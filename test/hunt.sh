@@ -1,0 +1,79 @@
+#!/bin/sh
+# Tries the built program's hunts on real processes.
+set -e
+. "$(dirname "$0")/helpers.sh"
+
+# Hunts among the tests that follow the exit code and the number of jobs, and forgets their times.
+hunt() {
+  exit_code=$1 jobs=$2
+  shift 2
+  printf '%s\n' "$@" > list
+  expect_exit "$exit_code" "$PROGRAM" --hunt -j "$jobs" sh worker.sh < list
+  rm .spoiled-times.json
+}
+
+make_worker < /dev/null
+
+# The tests are dealt by their times, and then swept in the order of the list and in reverse.
+cat > .spoiled-times.json <<'END'
+{"milliseconds": {"printf c >> runs": 30, "printf a >> runs": 20, "printf b >> runs": 10}}
+END
+hunt 0 1 'printf a >> runs' 'printf b >> runs' 'printf c >> runs'
+diff - out <<'END'
+passed printf a >> runs
+passed printf b >> runs
+passed printf c >> runs
+
+3 tests: 3 passed, 0 broken, 0 erratic, 0 spoiled
+END
+[ "$(cat runs)" = cababccba ]
+
+# A victim is listed before its culprit.
+hunt 1 1 '[ -z "$x" ]' true x=1
+diff - out <<'END'
+passed true
+passed x=1
+
+spoiled [ -z "$x" ]
+    by x=1
+    The worker reported a failure.
+
+3 tests: 2 passed, 0 broken, 0 erratic, 1 spoiled
+END
+
+# One victim is only reached after another has ended the sweep's first worker.
+hunt 1 1 '[ -z "$y" ]' y=1 '[ -z "$x" ] || exit 4' 'exit 3' x=1
+diff - out <<'END'
+passed y=1
+passed x=1
+
+broken exit 3
+    It fails alone too.
+    The worker exited with code 3.
+
+spoiled [ -z "$y" ]
+    by y=1
+    The worker reported a failure.
+spoiled [ -z "$x" ] || exit 4
+    by x=1
+    The worker exited with code 4.
+
+5 tests: 2 passed, 1 broken, 0 erratic, 2 spoiled
+END
+
+# No worker will start for the second sweep.
+make_worker <<'END'
+echo >> starts
+[ $(wc -l < starts) -le 2 ] || { echo "lock is held"; exit 7; }
+END
+hunt 2 1 true false
+expect_line err '    | lock is held'
+diff - out <<'END'
+unjudged true
+    It passed, and no worker could be started to finish the hunt.
+unjudged false
+    It failed, and no worker could be started to find out why.
+    The worker reported a failure.
+
+2 tests: 0 passed, 0 broken, 0 erratic, 0 spoiled, 2 unjudged
+END

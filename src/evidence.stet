@@ -1,6 +1,6 @@
 // What's known of the tests before any of them is judged.
 import ./logbook { Logbook }
-import ./outcome { Failure }
+import ./outcome { Failure, Outcome }
 import ./worker { FailedStart }
 
 pub data Evidence {
@@ -25,6 +25,14 @@ fn failure_in(book: Logbook, name: Str) -> FirstFailure? {
   if not book.has(name) { return none }
   :failed(failure) = book.run_of(name).outcome else return none
   FirstFailure { failure, history: book.predecessors(name) }
+}
+
+// What came of each sweep in which the test was the first on its worker. One that's dealt first
+// hasn't run alone, since other workers may have been running.
+pub fn Evidence.runs_alone(self, name: Str) -> List<Outcome> {
+  @sweeps.filter_map(book => {
+    if book.has(name) and book.was_first(name) { copy book.run_of(name).outcome } else { none }
+  })
 }
 
 pub fn Evidence.missed_sweep(self, name: Str) -> Bool { @sweeps.any(book => not book.has(name)) }

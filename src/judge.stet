@@ -40,7 +40,7 @@ pub fn Judge.judge_all(self, evidence: Evidence, names: [Text]) -> Judgment {
     }
   }
 
-  // It's called broken or erratic only on the evidence of its own retries.
+  // It's called broken or erratic only on the evidence of its own runs.
   claim if succeeds {
     every finding in result.findings {
       if finding.verdict is :broken(_) { has_failed_alone(finding.name) }
@@ -49,7 +49,9 @@ pub fn Judge.judge_all(self, evidence: Evidence, names: [Text]) -> Judgment {
 
   claim if succeeds {
     every finding in result.findings {
-      if finding.verdict is :erratic(_, _) { has_passed_alone(finding.name) }
+      if finding.verdict is :erratic(_, _) {
+        has_passed_alone(finding.name) or evidence.runs_alone(finding.name).has(:passed)
+      }
     }
   }
 
@@ -184,7 +186,10 @@ fn Judge.judge(
 
   // The evidence that `diagnose` finds is about this test.
   claim if succeeds and result is :broken(_) { has_failed_alone(name) }
-  claim if succeeds and result is :erratic(_, _) { has_passed_alone(name) }
+  claim if succeeds and result is :erratic(_, _) {
+    has_passed_alone(name) or evidence.runs_alone(name).has(:passed)
+  }
+
   claim if succeeds and result is :spoiled(blame) {
     was_reproduced(blame, name) and has_passed_alone(name)
   }
@@ -213,19 +218,21 @@ fn Judge.judge(
   }
 
   if failed_start is not none { return :unjudged(:failed(first.failure)) }
-  @diagnose(name, first.failure, first.history, blamed) catch FailedStart(reason) {
+  swept_alone = evidence.runs_alone(name)
+  @diagnose(name, first.failure, first.history, swept_alone, blamed) catch FailedStart(reason) {
     failed_start = reason
     :unjudged(:failed(first.failure))
   }
 }
 
-// `history` is what the victim's worker had run before it failed, and `blamed` has the culprits of
-// the victims that were judged before it.
+// `history` is what the victim's worker had run before it failed, `swept_alone` is how it did alone
+// in any sweeps, and `blamed` has the culprits of the victims that were judged before it.
 fn Judge.diagnose(
   self,
   victim: Str,
   failure: Failure,
   history: [Text],
+  swept_alone: [Outcome],
   blamed: Set<Text>,
 ) -> Verdict {
   claim if succeeds { result is :broken(_) | :erratic(_, _) | :spoiled(_) }
@@ -242,11 +249,14 @@ fn Judge.diagnose(
   }
 
   // A test that has never passed isn't called erratic.
-  claim if succeeds and result is :erratic(_, _) { has_passed_alone(victim) }
+  claim if succeeds and result is :erratic(_, _) {
+    has_passed_alone(victim) or swept_alone.has(:passed)
+  }
 
   // Each reason that says how it does alone is true. Only `:not_confirmed` doesn't say.
   claim if succeeds and result is :erratic(_, doubt) and doubt is not :not_confirmed {
-    (doubt is :mixed_alone) == has_failed_alone(victim)
+    (doubt is :mixed_alone)
+      == (has_failed_alone(victim) or swept_alone.any(outcome => outcome is :failed(_)))
   }
 
   // Tests are blamed only if just that sequence gave that failure, and the victim has passed alone.
@@ -257,7 +267,9 @@ fn Judge.diagnose(
   claim if succeeds and result is :spoiled(blame) { blame.failure.cause == failure.cause }
 
   // Nobody is blamed for a test that was seen to fail all by itself.
-  claim if succeeds and result is :spoiled(_) { has_only_passed_alone() }
+  claim if succeeds and result is :spoiled(_) {
+    has_only_passed_alone() and swept_alone.all(outcome => outcome is :passed)
+  }
 
   // Somebody is named, and never a test that hadn't run yet or that ran on another worker.
   claim if succeeds and result is :spoiled(blame) {
@@ -265,6 +277,10 @@ fn Judge.diagnose(
   }
 
   passes = @passes_alone(victim)
+  if swept_alone.any(outcome => (outcome is :passed) != passes) {
+    return :erratic(failure, :mixed_alone)
+  }
+
   for _ in 1..@repeats {
     invariant every replay(_, earlier, name) returned outcome {
       earlier.is_empty()

@@ -71,6 +71,8 @@ pub fn Logbook.predecessors(self, name: Str) -> List<Text> {
   @histories[place.worker].runs[..place.position].map(run => copy run.name)
 }
 
+pub fn Logbook.was_first(self, name: Str) -> Bool { @place_of(name).position == 0 }
+
 fn Logbook.place_of(self, name: Str) -> Place {
   @places.get(name) else panic("every test is dealt to a worker")
 }

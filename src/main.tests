@@ -678,3 +678,33 @@ test "a test that was never dealt isn't swept" with scenarios {
     expect result.stdout.contains("unjudged b\n    It was never run")
   })
 }
+
+// The runs are the dealt one, the two sweeps, and then the retries.
+test "retries that disagree with a sweep's first test make it erratic" with scenarios {
+  suite = each("runs:PFPP a", "a runs:PPFP", "runs:FPF a", "a runs:FFPF", "runs:PPF", "runs:PFP")
+  with_tool(() => {
+    expect report_on(suite, hunting)
+      .contains("\n    Alone, it sometimes passes and sometimes fails.")
+  })
+}
+
+test "a test that follows a crash in a sweep has run alone" with scenarios {
+  with_tool(() => {
+    expect report_on("a lives:PFP runs:PFP b", hunting)
+      .contains("erratic runs:PFP\n    Alone, it sometimes passes")
+  })
+}
+
+test "a victim that fails alone in a sweep isn't blamed on its predecessors" with scenarios {
+  with_tool(() => {
+    expect verdicts("set:x hates:x+runs:PPFP", hunting)
+      == ["passed set:x", "erratic hates:x+runs:PPFP"]
+  })
+}
+
+test "a test that's only first as it's dealt hasn't run alone" with scenarios {
+  with_tool(() => {
+    printed = report_on("a runs:FP b", "--hunt -j 3")
+    expect printed.contains("erratic runs:FP\n    It passes alone")
+  })
+}

@@ -2,9 +2,9 @@
 import ./evidence { Evidence }
 import ./experiment { replay }
 import ./logbook { Logbook }
-import ./outcome { Cause, Failure, Outcome }
+import ./outcome { Failure, Outcome }
 import ./shrinker { is_drawn_from, shrink }
-import ./verdict { Blame, Finding, Progress, Verdict }
+import ./verdict { Blame, Doubt, Finding, Progress, Verdict }
 import ./worker { FailedStart, Recipe, Worker }
 
 // How many times in a row an experiment has to come out the same way to be believed.
@@ -60,7 +60,7 @@ pub fn Judge.judge_all(self, evidence: Evidence, names: [Text]) -> Judgment {
     every finding in result.findings {
       if finding.verdict is :spoiled(blame) {
         ran_before_failure(blame.culprits, evidence, finding.name)
-          and was_reproduced(blame, finding.name)
+          and was_replayed(blame.culprits, finding.name, :failed(blame.failure))
           and has_passed_alone(finding.name)
       }
     }
@@ -126,13 +126,10 @@ spec fn ran_before_failure(culprits: [Text], evidence: Evidence, victim: Str) ->
   evidence.first_failure(victim) is some(first) and is_drawn_from(culprits, first.history)
 }
 
-// Whether a replay of just these culprits has given the victim just this failure.
-spec fn was_reproduced(blame: Blame, victim: Str) -> Bool {
+// Whether a replay of just these `tests` has given the `subject` just this outcome.
+spec fn was_replayed(tests: [Text], subject: Str, expected: Outcome) -> Bool {
   any replay(_, earlier, name) returned outcome {
-    earlier == blame.culprits
-      and name == victim
-      and outcome is some(:failed(seen))
-      and seen == blame.failure
+    earlier == tests and name == subject and outcome is some(seen) and seen == expected
   }
 }
 
@@ -152,9 +149,10 @@ spec fn has_failed_alone(victim: Str) -> Bool {
   }
 }
 
-spec fn has_only_passed_alone() -> Bool {
+// Whether every retry alone has passed, or with `passes` false, every one has failed.
+spec fn is_steady_alone(passes: Bool) -> Bool {
   every replay(_, earlier, _) returned outcome {
-    not earlier.is_empty() or outcome is some(:passed)
+    not earlier.is_empty() or (outcome is some(seen) and (seen is :passed) == passes)
   }
 }
 
@@ -191,7 +189,7 @@ fn Judge.judge(
   }
 
   claim if succeeds and result is :spoiled(blame) {
-    was_reproduced(blame, name) and has_passed_alone(name)
+    was_replayed(blame.culprits, name, :failed(blame.failure)) and has_passed_alone(name)
   }
 
   claim if succeeds and result is :spoiled(blame) { explains(blame, evidence, name) }
@@ -260,7 +258,10 @@ fn Judge.diagnose(
   }
 
   // Tests are blamed only if just that sequence gave that failure, and the victim has passed alone.
-  claim if succeeds and result is :spoiled(blame) { was_reproduced(blame, victim) }
+  claim if succeeds and result is :spoiled(blame) {
+    was_replayed(blame.culprits, victim, :failed(blame.failure))
+  }
+
   claim if succeeds and result is :spoiled(_) { has_passed_alone(victim) }
 
   // A crash doesn't explain a failed assertion, nor a timeout a crash.
@@ -268,7 +269,7 @@ fn Judge.diagnose(
 
   // Nobody is blamed for a test that was seen to fail all by itself.
   claim if succeeds and result is :spoiled(_) {
-    has_only_passed_alone() and swept_alone.all(outcome => outcome is :passed)
+    is_steady_alone(true) and swept_alone.all(outcome => outcome is :passed)
   }
 
   // Somebody is named, and never a test that hadn't run yet or that ran on another worker.
@@ -276,7 +277,7 @@ fn Judge.diagnose(
     not blame.culprits.is_empty() and is_drawn_from(blame.culprits, history)
   }
 
-  passes = @passes_alone(victim)
+  passes = @run_alone(victim) is :passed
   if swept_alone.any(outcome => (outcome is :passed) != passes) {
     return :erratic(failure, :mixed_alone)
   }
@@ -289,80 +290,121 @@ fn Judge.diagnose(
         and (seen is :passed) == passes
     }
 
-    if @passes_alone(victim) != passes { return :erratic(failure, :mixed_alone) }
+    if (@run_alone(victim) is :passed) != passes { return :erratic(failure, :mixed_alone) }
   }
 
   if not passes { return :broken(failure) }
-  if history.is_empty() { return :erratic(failure, :no_history) }
+  match @explain(victim, :failed(failure), history, blamed) {
+    :found(culprits, reproduced) => :spoiled(Blame { culprits, failure: reproduced })
+    :doubted(doubt) => :erratic(failure, doubt)
+  }
+}
 
-  prove has_only_passed_alone()
+// With `tests` before it, a test does the opposite of what it does alone. One of the two is
+// `failure`.
+type Explanation = found(tests: List<Text>, failure: Failure) | doubted(Doubt)
 
-  // One culprit often has many victims, and trying it first saves each of them the whole search.
-  known = history.filter(name => blamed.has(name))
-  if not known.is_empty() and @reproduce(known, victim, failure.cause) is not none {
-    match @search(known, victim, failure.cause) {
-      :confirmed(blame) => {
-        proof shrinker.drawing_twice_keeps_order(history, blamed, blame.culprits)
-        return :spoiled(blame)
+// Whether replays have shown that `tests` give the `subject` an outcome like that one.
+spec fn was_shown(tests: [Text], failure: Failure, subject: Str, outcome: Outcome) -> Bool {
+  if outcome is :failed(first) {
+    was_replayed(tests, subject, :failed(failure)) and failure.cause == first.cause
+  } else {
+    was_replayed(tests, subject, :passed) and was_replayed([], subject, :failed(failure))
+  }
+}
+
+// Finds the tests in `history` that gave the `subject` this `outcome`, when alone it does the
+// opposite. Those in `named` have done the same to other tests.
+fn Judge.explain(
+  self,
+  subject: Str,
+  outcome: Outcome,
+  history: [Text],
+  named: Set<Text>,
+) -> Explanation {
+  claim if succeeds and result is :found(tests, failure) {
+    not tests.is_empty()
+      and is_drawn_from(tests, history)
+      and was_shown(tests, failure, subject, outcome)
+  }
+
+  claim if succeeds and result is not :doubted(:not_confirmed) {
+    is_steady_alone(outcome is :failed(_))
+  }
+
+  claim (fails FailedStart(_)) == has_start_failed()
+  claim before Worker.start(_) { not has_start_failed() }
+
+  if history.is_empty() { return :doubted(:no_history) }
+
+  // One test often affects many, and trying it first saves each of them the whole search.
+  known = history.filter(name => named.has(name))
+  if not known.is_empty() and @reproduce(known, subject, outcome) is not none {
+    match @search(known, subject, outcome) {
+      :confirmed(tests, failure) => {
+        proof shrinker.drawing_twice_keeps_order(history, named, tests)
+        return :found(tests, failure)
       }
-      :failed_alone => return :erratic(failure, :not_confirmed)  // No other search can undo that.
+      :same_alone => return :doubted(:not_confirmed)  // No other search can undo that.
       :not_reproduced => {}
     }
   }
 
-  prove has_only_passed_alone()
-  match replay(@recipe, history, victim) {
-    some(:failed(seen)) if seen.cause == failure.cause => {}
-    some(:failed(_)) => return :erratic(failure, :other_failure)
-    some(:passed) => return :erratic(failure, :not_reproduced)
-    none => return :erratic(failure, :not_reached)
+  match replay(@recipe, history, subject) {
+    some(seen) if seen.is_like(outcome) => {}
+    some(:failed(_)) => return :doubted(:other_failure)
+    some(:passed) => return :doubted(:not_reproduced)
+    none => return :doubted(:not_reached)
   }
 
-  match @search(history, victim, failure.cause) {
-    :confirmed(blame) => :spoiled(blame)
-    :failed_alone | :not_reproduced => :erratic(failure, :not_confirmed)
+  match @search(history, subject, outcome) {
+    :confirmed(tests, failure) => :found(tests, failure)
+    :same_alone | :not_reproduced => :doubted(:not_confirmed)
   }
 }
 
-type Confirmation = confirmed(Blame) | not_reproduced | failed_alone
+type Confirmation = confirmed(tests: List<Text>, failure: Failure) | not_reproduced | same_alone
 
-// Shortens a `sequence` that has reproduced the failure, and confirms what's left of it.
-fn Judge.search(self, sequence: [Text], victim: Str, cause: Cause) -> Confirmation {
+// Shortens a `sequence` that has reproduced the `outcome`, and confirms what's left of it.
+fn Judge.search(self, sequence: [Text], subject: Str, outcome: Outcome) -> Confirmation {
   proved require not sequence.is_empty()
-  claim if succeeds and result is :confirmed(blame) {
-    not blame.culprits.is_empty() and is_drawn_from(blame.culprits, sequence)
+  claim if succeeds and result is :confirmed(tests, _) {
+    not tests.is_empty() and is_drawn_from(tests, sequence)
   }
 
-  claim if succeeds and result is :confirmed(blame) {
-    was_reproduced(blame, victim) and blame.failure.cause == cause
+  claim if succeeds and result is :confirmed(tests, failure) {
+    was_shown(tests, failure, subject, outcome)
   }
 
-  claim if succeeds and result is not :failed_alone { has_only_passed_alone() }
+  claim if succeeds and result is not :same_alone { is_steady_alone(outcome is :failed(_)) }
   claim (fails FailedStart(_)) == has_start_failed()
   claim before Worker.start(_) { not has_start_failed() }
 
-  suspects = shrink(sequence, shorter => @reproduce(shorter, victim, cause) is not none)
-  @confirm(suspects, victim, cause)
+  suspects = shrink(sequence, shorter => @reproduce(shorter, subject, outcome) is not none)
+  @confirm(suspects, subject, outcome)
 }
 
 // A test that fails by chance can lead the search to innocent suspects, so they're tried afresh.
 // Runs with and without them alternate, so that a brief outage can't look like their doing.
-fn Judge.confirm(self, suspects: [Text], victim: Str, cause: Cause) -> Confirmation {
-  var reproduced: Failure? = none
+fn Judge.confirm(self, suspects: [Text], subject: Str, outcome: Outcome) -> Confirmation {
+  var latest: Failure? = none
   for _ in 0..@repeats {
-    failure = @reproduce(suspects, victim, cause) else return :not_reproduced
-    if not @passes_alone(victim) { return :failed_alone }
-    reproduced = failure
+    after_suspects = @reproduce(suspects, subject, outcome) else return :not_reproduced
+    latest = match (after_suspects, @run_alone(subject)) {
+      (:failed(failure), :passed) | (:passed, :failed(failure)) => failure
+      else => return :same_alone
+    }
   }
 
-  failure = reproduced else panic("there is at least one repeat")
-  :confirmed(Blame { culprits: suspects, failure })
+  :confirmed(suspects, latest else panic("there is at least one repeat"))
 }
 
-// Leaving tests out can make the victim fail in a new way, which isn't the failure to be explained.
-fn Judge.reproduce(self, suspects: [Text], victim: Str, cause: Cause) -> Failure? {
-  some(:failed(failure)) = replay(@recipe, suspects, victim) else return none
-  if failure.cause == cause { failure } else { none }
+// Leaving tests out can make a victim fail in a new way, which isn't the failure to be explained.
+fn Judge.reproduce(self, suspects: [Text], subject: Str, outcome: Outcome) -> Outcome? {
+  seen = try replay(@recipe, suspects, subject)
+  if seen.is_like(outcome) { seen } else { none }
 }
 
-fn Judge.passes_alone(self, victim: Str) -> Bool { replay(@recipe, [], victim) is some(:passed) }
+fn Judge.run_alone(self, subject: Str) -> Outcome {
+  replay(@recipe, [], subject) else panic("only a predecessor can keep a test from running")
+}

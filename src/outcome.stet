@@ -16,6 +16,15 @@ pub fn Cause.describe(self) -> Text {
   }
 }
 
+// Whether both passed, or both failed in the same way. What was printed isn't compared.
+pub fn Outcome.is_like(self, other: Outcome) -> Bool {
+  match (self, other) {
+    (:passed, :passed) => true
+    (:failed(mine), :failed(theirs)) => mine.cause == theirs.cause
+    else => false
+  }
+}
+
 // Whether the worker is gone, and so can't be given another test.
 pub fn Outcome.ended_worker(self) -> Bool {
   self is :failed(failure) and failure.cause is not :reported

@@ -27,6 +27,24 @@ fn failure_in(book: Logbook, name: Str) -> FirstFailure? {
   FirstFailure { failure, history: book.predecessors(name) }
 }
 
+// Returns what the test's worker had run before it first passed.
+pub fn Evidence.first_pass(self, name: Str) -> List<Text>? {
+  if pass_in(@dealt, name) is some(history) { return history }
+  for book in @sweeps {
+    if pass_in(book, name) is some(history) { return history }
+  }
+
+  none
+}
+
+fn pass_in(book: Logbook, name: Str) -> List<Text>? {
+  if book.has(name) and book.run_of(name).outcome is :passed {
+    book.predecessors(name)
+  } else {
+    none
+  }
+}
+
 // What came of each sweep in which the test was the first on its worker. One that's dealt first
 // hasn't run alone, since other workers may have been running.
 pub fn Evidence.runs_alone(self, name: Str) -> List<Outcome> {

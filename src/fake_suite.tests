@@ -125,6 +125,9 @@ fn serve(worker: Size) -> u8 {
         ("hates", some(hated)) => if hated.split(',').all(mark => marks.has(mark)) {
           passes = false
         }
+        ("needs", some(needed)) => if not needed.split(',').all(mark => marks.has(mark)) {
+          passes = false
+        }
         ("runs", some(results)) => if not passes_this_time(name, results) { passes = false }
         ("unset", some(mark)) => marks.swap_remove(mark)
         ("locks", none) => Lock.hold(worker)

@@ -4,7 +4,7 @@ import ./experiment { replay }
 import ./logbook { Logbook }
 import ./outcome { Failure, Outcome }
 import ./shrinker { is_drawn_from, shrink }
-import ./verdict { Blame, Doubt, Finding, Progress, Verdict }
+import ./verdict { Blame, Doubt, Finding, Need, Progress, Verdict }
 import ./worker { FailedStart, Recipe, Worker }
 
 // How many times in a row an experiment has to come out the same way to be believed.
@@ -27,7 +27,7 @@ pub fn Judge.judge_all(self, evidence: Evidence, names: [Text]) -> Judgment {
   // And that's the verdict on that very test.
   claim if succeeds {
     every finding in result.findings {
-      any Judge.judge(name: judged) returned verdict {
+      any Judge.reconsider(name: judged) returned verdict {
         judged == finding.name and verdict == finding.verdict
       }
     }
@@ -43,14 +43,24 @@ pub fn Judge.judge_all(self, evidence: Evidence, names: [Text]) -> Judgment {
   // It's called broken or erratic only on the evidence of its own runs.
   claim if succeeds {
     every finding in result.findings {
-      if finding.verdict is :broken(_) { has_failed_alone(finding.name) }
+      if finding.verdict is :broken(_) {
+        has_failed_alone(finding.name) and never_passed(evidence, finding.name)
+      }
     }
   }
 
   claim if succeeds {
     every finding in result.findings {
-      if finding.verdict is :erratic(_, _) {
-        has_passed_alone(finding.name) or evidence.runs_alone(finding.name).has(:passed)
+      if finding.verdict is :erratic(_, doubt) { has_passed(evidence, finding.name, doubt) }
+    }
+  }
+
+  // Its helpers ran before its first pass, and it has passed after them and failed alone.
+  claim if succeeds {
+    every finding in result.findings {
+      if finding.verdict is :dependent(need) {
+        ran_before_pass(need.helpers, evidence, finding.name)
+          and was_shown(need.helpers, need.failure, finding.name, :passed)
       }
     }
   }
@@ -83,12 +93,14 @@ pub fn Judge.judge_all(self, evidence: Evidence, names: [Text]) -> Judgment {
   // After a failed start, no more workers are started.
   claim before Worker.start(_) { evidence.failed_start is none and not has_start_failed() }
 
-  var findings = List<Finding>(), blamed = Set<Text>(), failed_start = copy evidence.failed_start
+  var findings = List<Finding>(), blamed = Set<Text>(), helpers = Set<Text>()
+  var failed_start = copy evidence.failed_start
   for name in names {
     invariant (failed_start is not none)
       == (evidence.failed_start is not none or has_start_failed())
 
-    conclusion = @judge(evidence, name, blamed, edit failed_start)
+    so_far = @judge(evidence, name, blamed, edit failed_start)
+    conclusion = @reconsider(evidence, name, so_far, edit helpers, edit failed_start)
     if conclusion is :spoiled(blame) { blamed.extend(blame.culprits) }
     findings.push(Finding { name, verdict: conclusion })
   }
@@ -98,6 +110,20 @@ pub fn Judge.judge_all(self, evidence: Evidence, names: [Text]) -> Judgment {
 
 spec fn always_passed(evidence: Evidence, name: Str) -> Bool {
   passed_in(evidence.dealt, name) and every book in evidence.sweeps { passed_in(book, name) }
+}
+
+spec fn never_passed(evidence: Evidence, name: Str) -> Bool {
+  not passed_in(evidence.dealt, name)
+    and every book in evidence.sweeps { not passed_in(book, name) }
+}
+
+// Only a test that's said to have no helpers needn't have passed alone.
+spec fn has_passed(evidence: Evidence, name: Str, doubt: Doubt) -> Bool {
+  if doubt is :no_helpers {
+    not never_passed(evidence, name) and has_failed_alone(name)
+  } else {
+    has_passed_alone(name) or evidence.runs_alone(name).has(:passed)
+  }
 }
 
 spec fn passed_in(book: Logbook, name: Str) -> Bool {
@@ -124,6 +150,10 @@ spec fn has_got_to(progress: Progress, evidence: Evidence, name: Str) -> Bool {
 
 spec fn ran_before_failure(culprits: [Text], evidence: Evidence, victim: Str) -> Bool {
   evidence.first_failure(victim) is some(first) and is_drawn_from(culprits, first.history)
+}
+
+spec fn ran_before_pass(helpers: [Text], evidence: Evidence, name: Str) -> Bool {
+  evidence.first_pass(name) is some(history) and is_drawn_from(helpers, history)
 }
 
 // Whether a replay of just these `tests` has given the `subject` just this outcome.
@@ -221,6 +251,28 @@ fn Judge.judge(
     failed_start = reason
     :unjudged(:failed(first.failure))
   }
+}
+
+// A test that fails alone isn't broken if it has ever passed, so this looks for the tests that it
+// needs. Any other verdict stands. `helpers` has those that are named for other tests.
+fn Judge.reconsider(
+  self,
+  evidence: Evidence,
+  name: Str,
+  so_far: Verdict,
+  edit helpers: Set<Text>,
+  edit failed_start: FailedStart?,
+) -> Verdict {
+  :broken(failure) = so_far else return so_far
+  history = evidence.first_pass(name) else return so_far
+  explanation = @explain(name, :passed, history, helpers) catch FailedStart(reason) {
+    failed_start = reason
+    return :unjudged(:failed(failure))
+  }
+
+  :found(needed, alone) = explanation else return :erratic(failure, :no_helpers)
+  helpers.extend(needed)
+  :dependent(Need { helpers: needed, failure: alone })
 }
 
 // `history` is what the victim's worker had run before it failed, `swept_alone` is how it did alone

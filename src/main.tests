@@ -351,17 +351,23 @@ test "tests are dealt to as many workers as --jobs says, and retried on one" wit
   })
 }
 
-// Returns the tests that the report blames for `victim`.
-fn culprits_of(victim: Str, printed: Str) -> List<Text> {
-  var culprits = List<Text>(), heading: Text = ""
+// Returns the rest of each line that's under `wanted` in the report and begins with `prefix`.
+fn named_under(wanted: Str, prefix: Str, printed: Str) -> List<Text> {
+  var names = List<Text>(), heading: Text = ""
   for line in printed.lines() {
     if not line.starts_with(" ") { heading = line }
-    if heading == "spoiled {victim}" and line.strip_prefix("    by ") is some(name) {
-      culprits.push(name)
-    }
+    if heading == wanted and line.strip_prefix(prefix) is some(name) { names.push(name) }
   }
 
-  culprits
+  names
+}
+
+fn culprits_of(victim: Str, printed: Str) -> List<Text> {
+  named_under("spoiled {victim}", "    by ", printed)
+}
+
+fn helpers_of(name: Str, printed: Str) -> List<Text> {
+  named_under("dependent {name}", "    needs ", printed)
 }
 
 fn dealt_names() -> List<Text> {
@@ -706,5 +712,142 @@ test "a test that's only first as it's dealt hasn't run alone" with scenarios {
   with_tool(() => {
     printed = report_on("a runs:FP b", "--hunt -j 3")
     expect printed.contains("erratic runs:FP\n    It passes alone")
+  })
+}
+
+test "just the tests that another needs are named, however they're dealt" with scenarios {
+  (suite, helpers) = each(
+    ("a set:y b set:x c needs:x,y d", "set:y set:x"),
+    ("a needs:x,y set:y b set:x", "set:x set:y"),
+    ("set:x+fail set:y needs:x,y", "set:x+fail set:y"),
+  )
+  jobs = each(1, 3)
+  with_tool(() => {
+    expect helpers_of("needs:x,y", report_on(suite, "--hunt -j {jobs}")).join(" ") == helpers
+  })
+}
+
+test "without a hunt, no test is called dependent" with scenarios {
+  with_tool(() => {
+    expect verdicts("needs:x set:x needs:x+again")
+      == ["passed set:x", "passed needs:x+again", "broken needs:x"]
+  })
+}
+
+test "a dependent test is shown with a failure alone, and an erratic one with its first"
+    with scenarios {
+  (results, shown) = each(("P", "reported a failure"), ("PPF", "exited with code 9"))
+  with_tool(() => {
+    // It dies in the reverse sweep, and only reports a failure when it's alone.
+    printed = report_on("set:x dies_of:y+needs:x+runs:{results} set:y", hunting)
+    expect printed.contains("The worker {shown}.\n") and printed.count("The worker") == 1
+  })
+}
+
+// The runs are the dealt one, the two sweeps, three alone, the history, and three pairs to confirm.
+test "one run out of line is enough to name no helpers" with scenarios {
+  results = each("PPFFFFF", "PPFFFFPF", "PPFFFFPP", "PPFFFFPPFPFF", "PPFFFFPPFPFPP")
+  with_tool(() => {
+    expect report_on("a runs:{results}", hunting).contains(
+      "erratic runs:{results}\n    It fails alone, and no earlier tests reliably make it pass.\n"
+    )
+  })
+}
+
+test "the helpers stand when every run is in line" with scenarios {
+  with_tool(() => {
+    expect helpers_of("runs:PPFFFFPPFPFPF", report_on("a runs:PPFFFFPPFPFPF", hunting)) == ["a"]
+  })
+}
+
+test "--repeats sets how many times the helpers are confirmed" with scenarios {
+  with_tool(() => {
+    expect verdicts("set:x needs:x", "{hunting} --repeats 2")
+      == ["passed set:x", "dependent needs:x"]
+
+    // After the sweeps come the retries alone, the whole history, and the pairs that confirm.
+    expect replays_of("needs:x")[1..] == ["", "", "set:x", "set:x", "", "set:x", ""]
+  })
+}
+
+test "a test that only passed with nothing before it has no helpers" with scenarios {
+  with_tool(() => {
+    printed = report_on("a runs:PF b", "--hunt -j 3")
+    expect printed.contains("erratic runs:PF\n    It fails alone, and no earlier tests")
+  })
+}
+
+test "known helpers are replayed first, in the order they ran, and then shortened" with scenarios {
+  with_tool(() => {
+    printed = report_on("set:x a set:y b needs:y needs:x needs:y+again c", hunting)
+    expect helpers_of("needs:y+again", printed) == ["set:y"]
+    expect replays_of("needs:y+again")
+      == ["", "", "", "set:x set:y", "set:y", "set:y", "", "set:y", "", "set:y", ""]
+  })
+}
+
+test "the whole history is searched if the known helpers aren't enough" with scenarios {
+  with_tool(() => {
+    printed = report_on("set:x a set:y needs:x needs:x,y", hunting)
+    expect helpers_of("needs:x,y", printed) == ["set:x", "set:y"]
+  })
+}
+
+// The runs are the dealt one, the two sweeps, three alone, the known helper, and then the pairs.
+test "the whole history is searched if a known helper stops helping" with scenarios {
+  name = "needs:y+runs:PPPPPPPFP"
+  with_tool(() => {
+    printed = report_on("set:y+first set:y+set:x needs:x {name}", hunting)
+    expect replays_of(name)[1..7]
+      == ["", "", "", "set:y+set:x", "set:y+set:x", "set:y+first set:y+set:x needs:x"]
+    expect helpers_of(name, printed) == ["set:y+set:x"]
+  })
+}
+
+test "a test that passes alone as a known helper is confirmed is erratic at once" with scenarios {
+  name = "runs:PPFFFFPPPPPFPFPF"
+  with_tool(() => {
+    expect report_on("set:x a needs:x {name}", hunting)
+      .contains("erratic {name}\n    It fails alone,")
+    expect replays_of(name)[1..] == ["", "", "", "set:x", "set:x", ""]
+  })
+}
+
+test "a start that fails at any step of the search for helpers leaves the test unjudged"
+    with scenarios {
+  // After the dealing come two sweeps, three retries, the history, its halves, and three pairs.
+  good = each(3..=14)
+  with_starts(List.filled(good, Start.quick) + [Start.dies], () => {
+    result = run_suite("set:x a needs:x", hunting)
+    expect result.exit_code == 2 and Witness.hands().size == good + 1
+    expect result.stdout.contains("unjudged needs:x\n    It failed, and no worker")
+  })
+}
+
+test "dependent tests come between the spoiled and the unjudged" with scenarios {
+  expected = """
+    passed set:x
+
+    spoiled hates:x
+        by set:x
+        The worker reported a failure.
+
+    dependent say:oops+needs:x
+        needs set:x
+        It fails alone.
+        The worker reported a failure.
+        | oops
+
+    unjudged fail
+        It failed, and no worker could be started to find out why.
+        The worker reported a failure.
+
+    4 tests: 1 passed, 0 broken, 0 erratic, 1 spoiled, 1 dependent, 1 unjudged
+
+    """
+
+  // The dealing and the sweeps take three workers, and the two searches take 10 and 12.
+  with_starts(List.filled(25, Start.quick) + [Start.dies], () => {
+    expect run_suite("set:x say:oops+needs:x hates:x fail", hunting).stdout == expected
   })
 }

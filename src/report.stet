@@ -5,7 +5,7 @@ import ./outcome { Failure }
 import ./verdict { Finding, Verdict }
 
 // The report's sections, in order. Those that need attention come last, where they stay on screen.
-type Section = passed | broken | erratic | spoiled | unjudged
+type Section = passed | broken | erratic | spoiled | dependent | unjudged
 
 fn section_of(conclusion: Verdict) -> Section {
   match conclusion {
@@ -13,25 +13,28 @@ fn section_of(conclusion: Verdict) -> Section {
     :broken(_) => :broken
     :erratic(_, _) => :erratic
     :spoiled(_) => :spoiled
+    :dependent(_) => :dependent
     :unjudged(_) => :unjudged
   }
 }
 
-// Whether a reader would take this line to give a verdict, or to name a culprit.
+// Whether a reader would take this line to give a verdict, or to name a culprit or a helper.
 spec fn is_statement(line: Str) -> Bool {
-  line.get(0) is some('a'..='z') or line.starts_with("    by ")
+  line.get(0) is some('a'..='z') or line.starts_with("    by ") or line.starts_with("    needs ")
 }
 
 // Any other line is a remark, as long as it doesn't break into several.
 spec fn is_remark(line: Str) -> Bool { not is_statement(line) and not line.has('\n') }
 
-// What the report has to state about a test: its verdict, and then each of its culprits in order.
+// What the report has to state about a test: its verdict, and then its culprits or helpers in
+// order.
 spec fn statements(finding: Finding) -> [Text] {
   match finding.verdict {
     :passed => ["passed {finding.name}"]
     :broken(_) => ["broken {finding.name}"]
     :erratic(_, _) => ["erratic {finding.name}"]
     :spoiled(blame) => ["spoiled {finding.name}"] + blame.culprits.map(name => "    by {name}")
+    :dependent(need) => ["dependent {finding.name}"] + need.helpers.map(name => "    needs {name}")
     :unjudged(_) => ["unjudged {finding.name}"]
   }
 }
@@ -44,6 +47,7 @@ spec fn in_report_order(findings: [Finding]) -> [Finding] {
     + members(findings, :broken)
     + members(findings, :erratic)
     + members(findings, :spoiled)
+    + members(findings, :dependent)
     + members(findings, :unjudged)
 }
 
@@ -90,6 +94,7 @@ fn report_lines(findings: [Finding]) -> List<Text> {
       + members(findings, :erratic)
       + members(findings, :spoiled)
   )
+  lines.append(section_lines(findings, :dependent))
   lines.append(section_lines(findings, :unjudged))
   lines.push(summary(findings))
   lines
@@ -114,7 +119,7 @@ fn summary(findings: [Finding]) -> Text {
 
   totals = Section.all.filter_map(section => {
     count = findings.count(finding => section_of(finding.verdict) == section)
-    if section is :unjudged and count == 0 { return none }
+    if section is :dependent | :unjudged and count == 0 { return none }
     "{count.with_commas()} {section.name}"
   })
 
@@ -129,6 +134,10 @@ fn entry(finding: Finding) -> List<Text> {
     lines.append(blame.culprits.map(name => "    by {name}"))
   }
 
+  if finding.verdict is :dependent(need) {
+    lines.append(need.helpers.map(name => "    needs {name}"))
+  }
+
   lines + remarks(finding.verdict)
 }
 
@@ -140,6 +149,7 @@ fn remarks(conclusion: Verdict) -> List<Text> {
     :broken(failure) => ["    It fails alone too."] + describe(failure)
     :erratic(failure, doubt) => ["    {doubt.explanation}"] + describe(failure)
     :spoiled(blame) => describe(blame.failure)
+    :dependent(need) => ["    It fails alone."] + describe(need.failure)
     :unjudged(:never_dealt) => ["    It was never run, because no worker could be started."]
     :unjudged(:missed_sweep) => [
       "    It passed, and no worker could be started to finish the hunt.",

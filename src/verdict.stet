@@ -8,6 +8,7 @@ pub type Verdict =
   | broken(Failure)
   | erratic(Failure, Doubt)
   | spoiled(Blame)
+  | dependent(Need)
   | unjudged(Progress)
 
 // How far a test had got when workers stopped starting.
@@ -19,6 +20,9 @@ pub type Progress =
 // Running `culprits` in order on a fresh worker, and then the victim, gave `failure`.
 pub data Blame { culprits: List<Text>, failure: Failure }
 
+// The test passed after `helpers`, run in order on a fresh worker, and had `failure` alone.
+pub data Need { helpers: List<Text>, failure: Failure }
+
 // Why a test is called erratic.
 pub table Doubt  | explanation: Str {
   mixed_alone    | "Alone, it sometimes passes and sometimes fails."
@@ -27,4 +31,5 @@ pub table Doubt  | explanation: Str {
   not_reached    | "It passes alone, and a replay of its worker's history died before reaching it."
   other_failure  | "It passes alone, and fails in another way in a replay of its worker's history."
   not_confirmed  | "It failed again after earlier tests, but not consistently enough to blame them."
+  no_helpers     | "It fails alone, and no earlier tests reliably make it pass."
 }

@@ -61,6 +61,59 @@ spoiled [ -z "$x" ] || exit 4
 5 tests: 2 passed, 1 broken, 0 erratic, 2 spoiled
 END
 
+# One test needs another, and a broken one spoils a third, whichever workers they're dealt to.
+hunt 1 3 y=1 '[ -n "$y" ]' 'x=1; false' '[ -z "$x" ]'
+diff - out <<'END'
+passed y=1
+
+broken x=1; false
+    It fails alone too.
+    The worker reported a failure.
+
+spoiled [ -z "$x" ]
+    by x=1; false
+    The worker reported a failure.
+
+dependent [ -n "$y" ]
+    needs y=1
+    It fails alone.
+    The worker reported a failure.
+
+4 tests: 1 passed, 1 broken, 0 erratic, 1 spoiled, 1 dependent
+END
+
+# A test needs two others in order, and is dealt before them.
+cat > .spoiled-times.json <<'END'
+{"milliseconds": {"a=1": 1, ": idle": 2, "b=$a": 3, "[ \"$b\" = 1 ] || { echo no b; false; }": 4}}
+END
+hunt 1 1 a=1 ': idle' 'b=$a' '[ "$b" = 1 ] || { echo no b; false; }'
+diff - out <<'END'
+passed a=1
+passed : idle
+passed b=$a
+
+dependent [ "$b" = 1 ] || { echo no b; false; }
+    needs a=1
+    needs b=$a
+    It fails alone.
+    The worker reported a failure.
+    | no b
+
+4 tests: 3 passed, 0 broken, 0 erratic, 0 spoiled, 1 dependent
+END
+
+# A test passes just once.
+hunt 1 1 true '[ ! -e once ] && touch once'
+diff - out <<'END'
+passed true
+
+erratic [ ! -e once ] && touch once
+    It fails alone, and no earlier tests reliably make it pass.
+    The worker reported a failure.
+
+2 tests: 1 passed, 0 broken, 1 erratic, 0 spoiled
+END
+
 # No worker will start for the second sweep.
 make_worker <<'END'
 echo >> starts

@@ -1,5 +1,5 @@
 #!/bin/sh
-# Tries the built program on suites with several victims, and counts the runs that they take.
+# Tries the built program on suites with several victims or dependent tests, and counts their runs.
 set -e
 . "$(dirname "$0")/helpers.sh"
 
@@ -27,6 +27,14 @@ expect_one_search() {
 
 expect_one_search 40 20 700
 expect_one_search 0 400 10000
+
+# A hunt among 400 tests and the one that they need, which is listed in their midst, does as well.
+rm -f runs .spoiled-times.json
+seq -f '[ -n "$y" ] # %g' 400 | sed '200a y=1' > list
+expect_exit 1 "$PROGRAM" --hunt -j 4 sh worker.sh < list
+expect_line out '401 tests: 1 passed, 0 broken, 0 erratic, 0 spoiled, 400 dependent'
+[ "$(grep '^    needs ' out | sort -u)" = '    needs y=1' ]
+[ "$(wc -l < runs)" -le 10000 ] || { echo "that took $(wc -l < runs) runs"; exit 1; }
 
 # A known culprit that a victim doesn't need isn't named.
 printf '%s\n' a=1 b=1 c=1 '[ "$a$b" != 11 ]' '[ -z "$b" ]' '[ -z "$c" ]' > list

@@ -38,12 +38,18 @@ pub fn Evidence.first_pass(self, name: Str) -> List<Text>? {
 }
 
 fn pass_in(book: Logbook, name: Str) -> List<Text>? {
-  if book.has(name) and book.run_of(name).outcome is :passed {
-    book.predecessors(name)
-  } else {
-    none
-  }
+  if has_passed_in(book, name) { book.predecessors(name) } else { none }
 }
+
+fn has_passed_in(book: Logbook, name: Str) -> Bool {
+  book.has(name) and book.run_of(name).outcome is :passed
+}
+
+pub fn Evidence.has_passed(self, name: Str) -> Bool {
+  has_passed_in(@dealt, name) or @sweeps.any(book => has_passed_in(book, name))
+}
+
+pub fn Evidence.is_hunt(self) -> Bool { not @sweeps.is_empty() }
 
 // What came of each sweep in which the test was the first on its worker. One that's dealt first
 // hasn't run alone, since other workers may have been running.

@@ -1,10 +1,12 @@
 // The experiment that every verdict on a failed test rests on.
 import ./outcome { Outcome }
+import ./watch { Watch }
 import ./worker { FailedStart, Recipe, Worker }
 
 // Runs `predecessors` and then `victim` on a fresh worker, and returns the victim's outcome. That's
 // none if a predecessor ended the worker, which says nothing about the victim.
-pub fn replay(recipe: Recipe, predecessors: [Text], victim: Str) -> Outcome? {
+// The `watch` is told of every pass.
+pub fn replay(recipe: Recipe, predecessors: [Text], victim: Str, edit watch: Watch) -> Outcome? {
   // One new worker is given just these tests, in order.
   claim Worker.start.calls.size == 1
   claim before Worker.run(_, name) {
@@ -32,11 +34,15 @@ pub fn replay(recipe: Recipe, predecessors: [Text], victim: Str) -> Outcome? {
   }
 
   process = Worker.start(recipe)
-  for name in predecessors {
-    if process.run(name).ended_worker() { return none }
+  sequence = Frozen.of(copy predecessors)
+  for position, name in predecessors {
+    outcome = process.run(name)
+    if outcome is :passed { watch.note_pass(name, sequence, position) }
+    if outcome.ended_worker() { return none }
   }
 
   ending = process.run(victim)
+  if ending is :passed { watch.note_pass(victim, sequence, predecessors.size) }
   process.finish()
   ending
 }

@@ -5,19 +5,20 @@ import ./logbook { Logbook }
 import ./outcome { Failure, Outcome }
 import ./shrinker { is_drawn_from, shrink }
 import ./verdict { Blame, Doubt, Finding, Need, Progress, Verdict }
+import ./watch { Watch }
 import ./worker { FailedStart, Recipe, Worker }
 
 // How many times in a row an experiment has to come out the same way to be believed.
 pub type Repeats = Int where it >= 1, "has to be at least 1"
 
-pub data Judge { recipe: Recipe, repeats: Repeats }
+pub data Judge { recipe: Recipe, repeats: Repeats, watch: Watch = Watch.new([]) }
 
 // `failed_start` is the one that put an end to the sweeps or the retries, if any did.
 pub data Judgment { findings: List<Finding>, failed_start: FailedStart? }
 
 // Tests are judged one at a time. A replay runs culprits on purpose, and a lock or a port that they
 // leak would spoil a test that another worker was trying alone.
-pub fn Judge.judge_all(self, evidence: Evidence, names: [Text]) -> Judgment {
+pub fn Judge.judge_all(take self, evidence: Evidence, names: [Text]) -> Judgment {
   // Each test gets exactly one verdict.
   claim if succeeds {
     result.findings.size == names.size
@@ -93,6 +94,10 @@ pub fn Judge.judge_all(self, evidence: Evidence, names: [Text]) -> Judgment {
   // After a failed start, no more workers are started.
   claim before Worker.start(_) { evidence.failed_start is none and not has_start_failed() }
 
+  if evidence.is_hunt() {
+    @watch = Watch.new(names.filter(name => not evidence.has_passed(name)))
+  }
+
   var findings = List<Finding>(), blamed = Set<Text>(), helpers = Set<Text>()
   var failed_start = copy evidence.failed_start
   for name in names {
@@ -105,7 +110,18 @@ pub fn Judge.judge_all(self, evidence: Evidence, names: [Text]) -> Judgment {
     findings.push(Finding { name, verdict: conclusion })
   }
 
+  // A test can pass in another's replay after it was found broken.
+  while findings.find_where(finding => is_refuted(finding, @watch)) is some(index) {
+    edit finding = findings[index]
+    finding.verdict =
+      @reconsider(evidence, finding.name, finding.verdict, edit helpers, edit failed_start)
+  }
+
   Judgment { findings, failed_start }
+}
+
+fn is_refuted(finding: Finding, watch: Watch) -> Bool {
+  finding.verdict is :broken(_) and watch.has_passed(finding.name)
 }
 
 spec fn always_passed(evidence: Evidence, name: Str) -> Bool {
@@ -188,7 +204,7 @@ spec fn is_steady_alone(passes: Bool) -> Bool {
 
 // Once there's a `failed_start`, no test is tried again.
 fn Judge.judge(
-  self,
+  edit self,
   evidence: Evidence,
   name: Str,
   blamed: Set<Text>,
@@ -256,7 +272,7 @@ fn Judge.judge(
 // A test that fails alone isn't broken if it has ever passed, so this looks for the tests that it
 // needs. Any other verdict stands. `helpers` has those that are named for other tests.
 fn Judge.reconsider(
-  self,
+  edit self,
   evidence: Evidence,
   name: Str,
   so_far: Verdict,
@@ -264,7 +280,8 @@ fn Judge.reconsider(
   edit failed_start: FailedStart?,
 ) -> Verdict {
   :broken(failure) = so_far else return so_far
-  history = evidence.first_pass(name) else return so_far
+  history = evidence.first_pass(name) else @watch.first_pass(name) else return so_far
+  if failed_start is not none { return :unjudged(:failed(failure)) }
   explanation = @explain(name, :passed, history, helpers) catch FailedStart(reason) {
     failed_start = reason
     return :unjudged(:failed(failure))
@@ -278,7 +295,7 @@ fn Judge.reconsider(
 // `history` is what the victim's worker had run before it failed, `swept_alone` is how it did alone
 // in any sweeps, and `blamed` has the culprits of the victims that were judged before it.
 fn Judge.diagnose(
-  self,
+  edit self,
   victim: Str,
   failure: Failure,
   history: [Text],
@@ -293,7 +310,7 @@ fn Judge.diagnose(
 
   // A broken test has failed alone, and never passed.
   claim if succeeds and result is :broken(_) {
-    replay.calls.size == @repeats and every replay(_, earlier, name) returned outcome {
+    replay.calls.size == old @repeats and every replay(_, earlier, name) returned outcome {
       earlier.is_empty() and name == victim and outcome is some(:failed(_))
     }
   }
@@ -368,7 +385,7 @@ spec fn was_shown(tests: [Text], failure: Failure, subject: Str, outcome: Outcom
 // Finds the tests in `history` that gave the `subject` this `outcome`, when alone it does the
 // opposite. Those in `named` have done the same to other tests.
 fn Judge.explain(
-  self,
+  edit self,
   subject: Str,
   outcome: Outcome,
   history: [Text],
@@ -402,7 +419,7 @@ fn Judge.explain(
     }
   }
 
-  match replay(@recipe, history, subject) {
+  match replay(@recipe, history, subject, edit @watch) {
     some(seen) if seen.is_like(outcome) => {}
     some(:failed(_)) => return :doubted(:other_failure)
     some(:passed) => return :doubted(:not_reproduced)
@@ -418,7 +435,7 @@ fn Judge.explain(
 type Confirmation = confirmed(tests: List<Text>, failure: Failure) | not_reproduced | same_alone
 
 // Shortens a `sequence` that has reproduced the `outcome`, and confirms what's left of it.
-fn Judge.search(self, sequence: [Text], subject: Str, outcome: Outcome) -> Confirmation {
+fn Judge.search(edit self, sequence: [Text], subject: Str, outcome: Outcome) -> Confirmation {
   proved require not sequence.is_empty()
   claim if succeeds and result is :confirmed(tests, _) {
     not tests.is_empty() and is_drawn_from(tests, sequence)
@@ -438,7 +455,7 @@ fn Judge.search(self, sequence: [Text], subject: Str, outcome: Outcome) -> Confi
 
 // A test that fails by chance can lead the search to innocent suspects, so they're tried afresh.
 // Runs with and without them alternate, so that a brief outage can't look like their doing.
-fn Judge.confirm(self, suspects: [Text], subject: Str, outcome: Outcome) -> Confirmation {
+fn Judge.confirm(edit self, suspects: [Text], subject: Str, outcome: Outcome) -> Confirmation {
   var latest: Failure? = none
   for _ in 0..@repeats {
     after_suspects = @reproduce(suspects, subject, outcome) else return :not_reproduced
@@ -452,11 +469,12 @@ fn Judge.confirm(self, suspects: [Text], subject: Str, outcome: Outcome) -> Conf
 }
 
 // Leaving tests out can make a victim fail in a new way, which isn't the failure to be explained.
-fn Judge.reproduce(self, suspects: [Text], subject: Str, outcome: Outcome) -> Outcome? {
-  seen = try replay(@recipe, suspects, subject)
+fn Judge.reproduce(edit self, suspects: [Text], subject: Str, outcome: Outcome) -> Outcome? {
+  seen = try replay(@recipe, suspects, subject, edit @watch)
   if seen.is_like(outcome) { seen } else { none }
 }
 
-fn Judge.run_alone(self, subject: Str) -> Outcome {
-  replay(@recipe, [], subject) else panic("only a predecessor can keep a test from running")
+fn Judge.run_alone(edit self, subject: Str) -> Outcome {
+  replay(@recipe, [], subject, edit @watch)
+    else panic("only a predecessor can keep a test from running")
 }

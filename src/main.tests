@@ -851,3 +851,32 @@ test "dependent tests come between the spoiled and the unjudged" with scenarios 
     expect run_suite("set:x say:oops+needs:x hates:x fail", hunting).stdout == expected
   })
 }
+
+// The second test undoes what the third needs, until it's dropped from the last one's history.
+const hidden_need: List<Text> = ["set:x+set:a", "unset:x", "needs:x+set:b", "hates:a,b"]
+
+test "in a hunt, a test that only passes in another's replay isn't broken" with scenarios {
+  // That replay comes after the test is judged, or before.
+  names = each(hidden_need, hidden_need.reversed())
+  with_tool(() => {
+    printed = report_on(names.join(" "), hunting)
+    expect helpers_of("needs:x+set:b", printed) == ["set:x+set:a"]
+    expect printed.ends_with("2 passed, 0 broken, 0 erratic, 1 spoiled, 1 dependent\n")
+  })
+}
+
+test "without a hunt, a pass in another's replay changes nothing" with scenarios {
+  with_tool(() => {
+    expect verdicts(hidden_need.join(" ")).has("broken needs:x+set:b")
+  })
+}
+
+test "a failed start doesn't leave a test broken once it has passed in a replay" with scenarios {
+  good = each(6..40)
+  with_starts(List.filled(good, Start.quick) + [Start.dies], () => {
+    printed = run_suite(hidden_need.join(" "), hunting).stdout
+    has_passed = later_hands().any(hand => hand.starts_with("set:x+set:a needs:x+set:b"))
+    expect printed.contains("broken needs:x+set:b") == not has_passed
+    expect Witness.hands().size <= good + 1
+  })
+}

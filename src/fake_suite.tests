@@ -56,10 +56,11 @@ pub type Sightings { seen: List<Hand> = [], running: Int = 0, peak: Int = 0 }
 pub fn Sightings.new() -> Sightings { Sightings {} }
 
 pub data Hand {
-  names: List<Text> = [],  // the tests that one worker was given
-  passed: Bool = false,    // whether the last of them passed
-  company: Int,            // how many other workers were running when it started
-  is_retry: Bool,          // whether the dealing was over by then
+  names: List<Text> = [],   // the tests that one worker was given
+  passed: Bool = false,     // whether the last of them passed
+  passes: List<Text> = [],  // all of them that passed
+  company: Int,             // how many other workers were running when it started
+  is_retry: Bool,           // whether the dealing was over by then
   start: Start,
 }
 
@@ -83,6 +84,7 @@ fn Sightings.arrive(edit self, is_retry: Bool, starts: [Start]) -> (Size, Start)
 
 fn Sightings.note(edit self, worker: Size, names: [Text], passed: Bool) {
   @seen[worker] = Hand { ..@seen[worker], names, passed }
+  if passed { @seen[worker].passes.extend(names.last_items(1)) }
 }
 
 // A worker that's killed by a signal never gets to call this.

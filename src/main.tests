@@ -880,3 +880,120 @@ test "a failed start doesn't leave a test broken once it has passed in a replay"
     expect Witness.hands().size <= good + 1
   })
 }
+
+// Each of these always does the same after the same tests. `if_mixed` is its verdict in a hunt if
+// it has both passed and failed.
+table Role     | steps: Str      | if_mixed: Str {
+  sets_x       | "set:x"         | "passed"
+  sets_y       | "set:y"         | "passed"
+  clears_x     | "unset:x"       | "passed"
+  hates_both   | "hates:x,y"     | "spoiled"
+  dies_of_y    | "dies_of:y"     | "spoiled"
+  needs_x      | "needs:x+set:y" | "dependent"
+  needs_both   | "needs:x,y"     | "dependent"
+  always_fails | "set:x+fail"    | "broken"
+  crashes      | "exit:3"        | "broken"
+}
+
+type Cast = List<Role> where 1 <= it.size <= 8
+
+fn cast_names(cast: Cast) -> List<Text> {
+  List.filled_by(cast.size, index => "{cast[index].steps}+{index}")
+}
+
+fn ends_worker(hand: Hand, name: Str) -> Bool {
+  not hand.passes.has(name) and (name.starts_with("exit") or name.starts_with("dies_of"))
+}
+
+// Takes the hands that make up a sweep of `names` from the front of `hands`, and returns them.
+fn expect_sweep(names: [Text], edit hands: List<Hand>) -> List<Hand> {
+  var swept = List<Hand>(), done = 0
+  while done < names.size {
+    hand = hands.remove(0)
+    expect hand.names == names[done..done + hand.names.size] and not hand.names.is_empty()
+    done += hand.names.size
+    expect done == names.size or ends_worker(hand, names[done - 1])
+    swept.push(hand)
+  }
+
+  swept
+}
+
+// The `named` tests ran before `name` in `origin`, gave that outcome, and have none to spare.
+fn expect_explained(name: Str, named: [Text], origin: Hand, retries: [Hand]) {
+  sequence = named + [name]
+  passes = origin.passes.has(name)
+  expect not named.is_empty() and origin.names.filter(other => sequence.has(other)) == sequence
+  expect retries.count(hand => hand.names == sequence and hand.passed == passes) >= 3
+  expect retries.count(hand => hand.names == [name] and hand.passed != passes) >= 6
+  for spare in named {
+    shorter = sequence.filter(other => other != spare)
+    expect retries.any(
+      hand => shorter.starts_with(hand.names) and (hand.names != shorter or hand.passed != passes)
+    )
+  }
+}
+
+test "a hunt's verdicts agree with what the workers saw" (cast: Cast, jobs: FewJobs)
+    with scenarios {
+  names = cast_names(cast)
+  with_tool(() => {
+    printed = report_on(names.join(" "), "--hunt -j {jobs}")
+    hands = Witness.hands()
+    dealt = hands.filter(hand => not hand.is_retry)
+    var retries = hands.filter(hand => hand.is_retry)
+    expect retries.all(hand => hand.company == 0)
+
+    hunted =
+      names.filter(name => dealt.any(hand => hand.names.has(name) and not ends_worker(hand, name)))
+    forward = expect_sweep(hunted, edit retries)
+    rounds = dealt + forward + expect_sweep(hunted.reversed(), edit retries)
+    for index, role in cast {
+      name = names[index]
+      own = printed.lines().filter(line => line.cut(' ').1 == name)
+      failure = rounds.first_where(
+        hand => hand.names.has(name) and not hand.passes.has(name)
+      ) else {
+        expect own == ["passed {name}"]
+        continue
+      }
+
+      pass = hands.first_where(hand => hand.passes.has(name)) else {
+        expect own == ["broken {name}"]
+        continue
+      }
+
+      expect own == ["{role.if_mixed} {name}"]
+      if role.if_mixed == "spoiled" {
+        expect_explained(name, culprits_of(name, printed), failure, retries)
+      } else {
+        expect_explained(name, helpers_of(name, printed), pass, retries)
+      }
+    }
+  })
+}
+
+test "whichever start fails in a hunt, each test has one verdict, and it's true" (
+  cast: Cast,
+  jobs: FewJobs,
+  good: GoodStarts,
+) with scenarios {
+  names = cast_names(cast)
+  with_starts(List.filled(good + 1, Start.quick) + [Start.dies], () => {
+    result = run_suite(names.join(" "), "--hunt -j {jobs}")
+    hands = Witness.hands()
+    expect hands[..hands.size - 1].all(hand => hand.start.gets_ready or not hand.is_retry)
+    expect result.stderr.count("won't start") == hands.count(hand => not hand.start.gets_ready)
+    expect (result.exit_code == 2) == result.stdout.contains("unjudged")
+    for name in names {
+      [line] = result.stdout.lines().filter(line => line.cut(' ').1 == name) else panic("{name}")
+      passes = hands.count(hand => hand.passes.has(name))
+      match line.cut(' ').0 {
+        "passed" => { expect passes >= 3 }
+        "broken" => { expect passes == 0 }
+        "unjudged" => { expect hands.size > good + 1 }
+        word => { expect word is "spoiled" | "dependent" and passes >= 3 }
+      }
+    }
+  })
+}

@@ -55,6 +55,15 @@ pub fn deal(recipe: Recipe, names: [Text], jobs: Jobs) -> Dealing {
       or every fill_seat returned seat { seat.failed_start is not none }
   }
 
+  claim if succeeds and result.failed_start is none {
+    every name in names { result.book.has_run(name) }
+  }
+
+  // Only a start that has really failed is reported.
+  claim if fails FailedStart(_) or (succeeds and result.failed_start is not none) {
+    Worker.start failed FailedStart(_)
+  }
+
   // A failed start only ends the run if no worker has got ready.
   claim if fails FailedStart(_) { Worker.start never returned _ }
 
@@ -70,8 +79,10 @@ pub fn deal(recipe: Recipe, names: [Text], jobs: Jobs) -> Dealing {
 
     prove every fill_seat returned seat { seats.has(seat) }
     prove Worker.start never returned _ or any seat in seats { not seat.histories.is_empty() }
+    prove Worker.start failed FailedStart(_) or every seat in seats { seat.failed_start is none }
     lost = seats.filter(seat => seat.failed_start is not none)
     failed_start = lost.min_by(seat => seat.ended)?.failed_start
+    prove Worker.start failed FailedStart(_) or failed_start is none
     book = Logbook.new(seats.flat_map(seat => seat.histories))
     if book.histories.is_empty() and failed_start is some(reason) { fail reason }
     if lost.size < seats.size and not names.all(name => book.has(name)) {

@@ -9,10 +9,23 @@ pub data Evidence {
   failed_start: FailedStart? = none,  // the one that put an end to the sweeps, if any did
 }
 
+// The logbooks, earliest first.
+pub spec fn Evidence.rounds(self) -> [Logbook] { [@dealt] + @sweeps }
+
 // `history` is what that worker had run before the test.
 pub data FirstFailure { failure: Failure, history: List<Text> }
 
 pub fn Evidence.first_failure(self, name: Str) -> FirstFailure? {
+  claim (result is none) == every book in @rounds() { not book.shows_failure(name) }
+  claim if result is some(first) {
+    any round, book in @rounds() {
+      book.has_run(name)
+        and book.run_of(name).outcome == :failed(first.failure)
+        and first.history == book.predecessors(name)
+        and every earlier in 0..round { not @rounds()[earlier].shows_failure(name) }
+    }
+  }
+
   if failure_in(@dealt, name) is some(first) { return first }
   for book in @sweeps {
     if failure_in(book, name) is some(first) { return first }
@@ -29,6 +42,15 @@ fn failure_in(book: Logbook, name: Str) -> FirstFailure? {
 
 // Returns what the test's worker had run before it first passed.
 pub fn Evidence.first_pass(self, name: Str) -> List<Text>? {
+  claim (result is none) == every book in @rounds() { not book.shows_pass(name) }
+  claim if result is some(history) {
+    any round, book in @rounds() {
+      book.shows_pass(name)
+        and history == book.predecessors(name)
+        and every earlier in 0..round { not @rounds()[earlier].shows_pass(name) }
+    }
+  }
+
   if pass_in(@dealt, name) is some(history) { return history }
   for book in @sweeps {
     if pass_in(book, name) is some(history) { return history }
@@ -54,6 +76,12 @@ pub fn Evidence.is_hunt(self) -> Bool { not @sweeps.is_empty() }
 // What came of each sweep in which the test was the first on its worker. One that's dealt first
 // hasn't run alone, since other workers may have been running.
 pub fn Evidence.runs_alone(self, name: Str) -> List<Outcome> {
+  claim every outcome: Outcome {
+    result.has(outcome) == any book in @sweeps {
+      book.has_run(name) and book.was_first(name) and book.run_of(name).outcome == outcome
+    }
+  }
+
   @sweeps.filter_map(book => {
     if book.has(name) and book.was_first(name) { copy book.run_of(name).outcome } else { none }
   })

@@ -33,6 +33,8 @@ pub fn replay(recipe: Recipe, predecessors: [Text], victim: Str, edit watch: Wat
     every Worker.run returned outcome { not outcome.ended_worker() }
   }
 
+  claim has_kept_watch(old watch, watch)
+
   process = Worker.start(recipe)
   sequence = Frozen.of(copy predecessors)
   for position, name in predecessors {
@@ -45,4 +47,17 @@ pub fn replay(recipe: Recipe, predecessors: [Text], victim: Str, edit watch: Wat
   if ending is :passed { watch.note_pass(victim, sequence, predecessors.size) }
   process.finish()
   ending
+}
+
+// Whether the watch, which began as `earlier`, has noted just the watched tests that have passed.
+pub spec fn has_kept_watch(earlier: Watch, later: Watch) -> Bool {
+  identical(later.watched, earlier.watched) and every test_name: Text {
+    later.has_passed(test_name)
+      == (earlier.has_passed(test_name)
+        or (earlier.watched.has(test_name) and was_seen_passing(test_name)))
+  }
+}
+
+pub spec fn was_seen_passing(test_name: Str) -> Bool {
+  any Worker.run(_, name) returned outcome { name == test_name and outcome is :passed }
 }

@@ -1,7 +1,6 @@
 // Gives each test its verdict, by trying the ones that failed again on fresh workers.
 import ./evidence { Evidence }
-import ./experiment { replay }
-import ./logbook { Logbook }
+import ./experiment { has_kept_watch, replay, was_seen_passing }
 import ./outcome { Failure, Outcome }
 import ./shrinker { is_drawn_from, shrink }
 import ./verdict { Blame, Doubt, Finding, Need, Progress, Verdict }
@@ -25,13 +24,9 @@ pub fn Judge.judge_all(take self, evidence: Evidence, names: [Text]) -> Judgment
       and every index, name in names { result.findings[index].name == name }
   }
 
-  // And that's the verdict on that very test.
+  // And that's the verdict on that very test. Only a hunt goes on from finding one broken.
   claim if succeeds {
-    every finding in result.findings {
-      any Judge.reconsider(name: judged) returned verdict {
-        judged == finding.name and verdict == finding.verdict
-      }
-    }
+    every finding in result.findings { was_judged(finding, evidence) }
   }
 
   // A test is called passed exactly if it passed when it was dealt, and in every sweep.
@@ -41,68 +36,50 @@ pub fn Judge.judge_all(take self, evidence: Evidence, names: [Text]) -> Judgment
     }
   }
 
-  // It's called broken or erratic only on the evidence of its own runs.
+  // It's called broken, erratic, spoiled or dependent only on the evidence of its own runs.
   claim if succeeds {
+    every finding in result.findings { is_founded(finding, evidence) }
+  }
+
+  // In a hunt, a broken test hasn't passed in any retry or replay either, even another test's.
+  claim if succeeds and evidence.is_hunt() {
     every finding in result.findings {
-      if finding.verdict is :broken(_) {
-        has_failed_alone(finding.name) and never_passed(evidence, finding.name)
-      }
+      if finding.verdict is :broken(_) { not was_seen_passing(finding.name) }
     }
   }
 
-  claim if succeeds {
-    every finding in result.findings {
-      if finding.verdict is :erratic(_, doubt) { has_passed(evidence, finding.name, doubt) }
-    }
-  }
-
-  // Its helpers ran before its first pass, and it has passed after them and failed alone.
-  claim if succeeds {
-    every finding in result.findings {
-      if finding.verdict is :dependent(need) {
-        ran_before_pass(need.helpers, evidence, finding.name)
-          and was_shown(need.helpers, need.failure, finding.name, :passed)
-      }
-    }
-  }
-
-  // Its culprits ran before it on its own worker, and it has failed after them and passed alone.
-  claim if succeeds {
-    every finding in result.findings {
-      if finding.verdict is :spoiled(blame) {
-        ran_before_failure(blame.culprits, evidence, finding.name)
-          and was_replayed(blame.culprits, finding.name, :failed(blame.failure))
-          and has_passed_alone(finding.name)
-      }
-    }
-  }
-
-  // The culprits are blamed for the kind of failure that it first had.
-  claim if succeeds {
-    every finding in result.findings {
-      if finding.verdict is :spoiled(blame) { explains(blame, evidence, finding.name) }
-    }
-  }
-
-  // A test is unjudged only if it was never dealt, or a start has failed.
+  // A test is unjudged only if it was never dealt or missed a sweep, or a start has failed.
   claim if succeeds {
     every finding in result.findings {
       if finding.verdict is :unjudged(progress) { is_excused(evidence, finding.name, progress) }
     }
   }
 
+  // No test is tried off the record.
+  claim never uses replay except [Judge.judge, Judge.reconsider]
+
   // After a failed start, no more workers are started.
   claim before Worker.start(_) { evidence.failed_start is none and not has_start_failed() }
 
-  if evidence.is_hunt() {
-    @watch = Watch.new(names.filter(name => not evidence.has_passed(name)))
-  }
-
+  @watch = Watch.new(names.filter(name => evidence.is_hunt() and not evidence.has_passed(name)))
+  spec at_first = @watch
   var findings = List<Finding>(), blamed = Set<Text>(), helpers = Set<Text>()
   var failed_start = copy evidence.failed_start
-  for name in names {
+  for index, name in names {
+    invariant findings.size == index
     invariant (failed_start is not none)
       == (evidence.failed_start is not none or has_start_failed())
+    invariant has_kept_watch(at_first, @watch)
+    invariant every done, finding in findings { finding.name == names[done] }
+    invariant every finding in findings { was_judged(finding, evidence) }
+    invariant every finding in findings {
+      (finding.verdict is :passed) == always_passed(evidence, finding.name)
+    }
+
+    invariant every finding in findings { is_founded(finding, evidence) }
+    invariant every finding in findings {
+      if finding.verdict is :unjudged(progress) { is_excused(evidence, finding.name, progress) }
+    }
 
     so_far = @judge(evidence, name, blamed, edit failed_start)
     conclusion = @reconsider(evidence, name, so_far, edit helpers, edit failed_start)
@@ -112,6 +89,21 @@ pub fn Judge.judge_all(take self, evidence: Evidence, names: [Text]) -> Judgment
 
   // A test can pass in another's replay after it was found broken.
   while findings.find_where(finding => is_refuted(finding, @watch)) is some(index) {
+    invariant findings.size == names.size
+    invariant (failed_start is not none)
+      == (evidence.failed_start is not none or has_start_failed())
+    invariant has_kept_watch(at_first, @watch)
+    invariant every done, finding in findings { finding.name == names[done] }
+    invariant every finding in findings { was_judged(finding, evidence) }
+    invariant every finding in findings {
+      (finding.verdict is :passed) == always_passed(evidence, finding.name)
+    }
+
+    invariant every finding in findings { is_founded(finding, evidence) }
+    invariant every finding in findings {
+      if finding.verdict is :unjudged(progress) { is_excused(evidence, finding.name, progress) }
+    }
+
     edit finding = findings[index]
     finding.verdict =
       @reconsider(evidence, finding.name, finding.verdict, edit helpers, edit failed_start)
@@ -124,26 +116,60 @@ fn is_refuted(finding: Finding, watch: Watch) -> Bool {
   finding.verdict is :broken(_) and watch.has_passed(finding.name)
 }
 
+spec fn is_founded(finding: Finding, evidence: Evidence) -> Bool {
+  name = finding.name
+  if finding.verdict is :broken(failure) {
+    has_failed_alone(name)
+      and never_passed(evidence, name)
+      and has_got_to(:failed(failure), evidence, name)
+  } else if finding.verdict is :erratic(_, doubt) {
+    has_passed(evidence, name, doubt)
+  } else if finding.verdict is :spoiled(blame) {
+    // Its culprits ran before its first failure, it has failed in that way after them, and it has
+    // passed alone.
+    ran_before_failure(blame.culprits, evidence, name)
+      and was_replayed(blame.culprits, name, :failed(blame.failure))
+      and explains(blame, evidence, name)
+      and has_passed_alone(name)
+  } else if finding.verdict is :dependent(need) {
+    // Its helpers ran before its first pass, and it has passed after them and failed alone.
+    ran_before_pass(need.helpers, evidence, name)
+      and was_shown(need.helpers, need.failure, name, :passed)
+  } else {
+    true
+  }
+}
+
+spec fn was_judged(finding: Finding, evidence: Evidence) -> Bool {
+  any Judge.judge(name: judged) returned verdict {
+    judged == finding.name
+      and (verdict == finding.verdict
+        or (verdict is :broken(_) and evidence.is_hunt() and was_reconsidered(finding)))
+  }
+}
+
+spec fn was_reconsidered(finding: Finding) -> Bool {
+  any Judge.reconsider(name: judged) returned verdict {
+    judged == finding.name and verdict == finding.verdict
+  }
+}
+
 spec fn always_passed(evidence: Evidence, name: Str) -> Bool {
-  passed_in(evidence.dealt, name) and every book in evidence.sweeps { passed_in(book, name) }
+  evidence.dealt.shows_pass(name) and every book in evidence.sweeps { book.shows_pass(name) }
 }
 
 spec fn never_passed(evidence: Evidence, name: Str) -> Bool {
-  not passed_in(evidence.dealt, name)
-    and every book in evidence.sweeps { not passed_in(book, name) }
+  not evidence.dealt.shows_pass(name)
+    and every book in evidence.sweeps { not book.shows_pass(name) }
 }
 
 // Only a test that's said to have no helpers needn't have passed alone.
 spec fn has_passed(evidence: Evidence, name: Str, doubt: Doubt) -> Bool {
   if doubt is :no_helpers {
-    not never_passed(evidence, name) and has_failed_alone(name)
+    (not never_passed(evidence, name) or was_seen_passing(name)) and has_failed_alone(name)
   } else {
     has_passed_alone(name) or evidence.runs_alone(name).has(:passed)
   }
-}
-
-spec fn passed_in(book: Logbook, name: Str) -> Bool {
-  book.has_run(name) and book.run_of(name).outcome is :passed
 }
 
 spec fn has_start_failed() -> Bool { Worker.start failed FailedStart(_) }
@@ -168,8 +194,14 @@ spec fn ran_before_failure(culprits: [Text], evidence: Evidence, victim: Str) ->
   evidence.first_failure(victim) is some(first) and is_drawn_from(culprits, first.history)
 }
 
+// If that pass was in a replay, this only says that there was one.
 spec fn ran_before_pass(helpers: [Text], evidence: Evidence, name: Str) -> Bool {
-  evidence.first_pass(name) is some(history) and is_drawn_from(helpers, history)
+  not helpers.is_empty()
+    and if evidence.first_pass(name) is some(history) {
+      is_drawn_from(helpers, history)
+    } else {
+      was_seen_passing(name)
+    }
 }
 
 // Whether a replay of just these `tests` has given the `subject` just this outcome.
@@ -229,9 +261,12 @@ fn Judge.judge(
   }
 
   // The evidence that `diagnose` finds is about this test.
-  claim if succeeds and result is :broken(_) { has_failed_alone(name) }
-  claim if succeeds and result is :erratic(_, _) {
-    has_passed_alone(name) or evidence.runs_alone(name).has(:passed)
+  claim if succeeds and result is :broken(failure) {
+    has_failed_alone(name) and has_got_to(:failed(failure), evidence, name)
+  }
+
+  claim if succeeds and result is :erratic(_, doubt) {
+    doubt is not :no_helpers and has_passed(evidence, name, doubt)
   }
 
   claim if succeeds and result is :spoiled(blame) {
@@ -255,6 +290,8 @@ fn Judge.judge(
 
   claim if succeeds and result is :unjudged(progress) { has_got_to(progress, evidence, name) }
   claim if succeeds and result is :unjudged(:failed(_)) { failed_start is not none }
+  claim if succeeds { result is not :dependent(_) }
+  claim has_kept_watch(old @watch, @watch)
 
   if not evidence.dealt.has(name) { return :unjudged(:never_dealt) }
   first = evidence.first_failure(name) else {
@@ -279,6 +316,39 @@ fn Judge.reconsider(
   edit helpers: Set<Text>,
   edit failed_start: FailedStart?,
 ) -> Verdict {
+  // Just a broken test that has passed gets another verdict.
+  claim if succeeds {
+    if so_far is :broken(first)
+        and (not never_passed(evidence, name) or (old @watch).has_passed(name)) {
+      result is :dependent(_)
+        or result == :erratic(first, :no_helpers)
+        or result == :unjudged(:failed(first))
+    } else {
+      result == so_far and Worker.start never called
+    }
+  }
+
+  // Helpers come from the history of its first pass, and it has passed after them and never alone.
+  claim if succeeds and so_far is :broken(_) and result is :dependent(need) {
+    not need.helpers.is_empty()
+      and (evidence.first_pass(name) else (old @watch).first_pass(name)) is some(history)
+      and is_drawn_from(need.helpers, history)
+  }
+
+  claim if succeeds and so_far is :broken(_) and result is :dependent(need) {
+    was_shown(need.helpers, need.failure, name, :passed) and is_steady_alone(false)
+  }
+
+  // A failed start leaves it unjudged, and is the last start. Nothing else does.
+  claim if succeeds and has_start_failed() { result is :unjudged(_) }
+  claim if succeeds and so_far is :broken(_) and result is :unjudged(_) { failed_start is not none }
+  claim if succeeds {
+    (failed_start is not none) == (old failed_start is not none or has_start_failed())
+  }
+
+  claim before Worker.start(_) { old failed_start is none and not has_start_failed() }
+  claim has_kept_watch(old @watch, @watch)
+
   :broken(failure) = so_far else return so_far
   history = evidence.first_pass(name) else @watch.first_pass(name) else return so_far
   if failed_start is not none { return :unjudged(:failed(failure)) }
@@ -309,6 +379,7 @@ fn Judge.diagnose(
   claim before Worker.start(_) { not has_start_failed() }
 
   // A broken test has failed alone, and never passed.
+  claim if succeeds and result is :broken(shown) { shown == failure }
   claim if succeeds and result is :broken(_) {
     replay.calls.size == old @repeats and every replay(_, earlier, name) returned outcome {
       earlier.is_empty() and name == victim and outcome is some(:failed(_))
@@ -316,8 +387,8 @@ fn Judge.diagnose(
   }
 
   // A test that has never passed isn't called erratic.
-  claim if succeeds and result is :erratic(_, _) {
-    has_passed_alone(victim) or swept_alone.has(:passed)
+  claim if succeeds and result is :erratic(_, doubt) {
+    doubt is not :no_helpers and (has_passed_alone(victim) or swept_alone.has(:passed))
   }
 
   // Each reason that says how it does alone is true. Only `:not_confirmed` doesn't say.
@@ -346,6 +417,8 @@ fn Judge.diagnose(
     not blame.culprits.is_empty() and is_drawn_from(blame.culprits, history)
   }
 
+  claim has_kept_watch(old @watch, @watch)
+
   passes = @run_alone(victim) is :passed
   if swept_alone.any(outcome => (outcome is :passed) != passes) {
     return :erratic(failure, :mixed_alone)
@@ -373,10 +446,11 @@ fn Judge.diagnose(
 // `failure`.
 type Explanation = found(tests: List<Text>, failure: Failure) | doubted(Doubt)
 
-// Whether replays have shown that `tests` give the `subject` an outcome like that one.
+// Whether the `subject` has had that `failure` after `tests`. If the `outcome` to be explained is a
+// pass, it has passed after them instead, and had that failure alone.
 spec fn was_shown(tests: [Text], failure: Failure, subject: Str, outcome: Outcome) -> Bool {
-  if outcome is :failed(first) {
-    was_replayed(tests, subject, :failed(failure)) and failure.cause == first.cause
+  if outcome is :failed(_) {
+    was_replayed(tests, subject, :failed(failure))
   } else {
     was_replayed(tests, subject, :passed) and was_replayed([], subject, :failed(failure))
   }
@@ -397,12 +471,18 @@ fn Judge.explain(
       and was_shown(tests, failure, subject, outcome)
   }
 
+  claim if succeeds and result is :found(_, failure) and outcome is :failed(first) {
+    failure.cause == first.cause
+  }
+
+  claim if succeeds { result is not :doubted(:mixed_alone | :no_helpers) }
   claim if succeeds and result is not :doubted(:not_confirmed) {
     is_steady_alone(outcome is :failed(_))
   }
 
   claim (fails FailedStart(_)) == has_start_failed()
   claim before Worker.start(_) { not has_start_failed() }
+  claim has_kept_watch(old @watch, @watch)
 
   if history.is_empty() { return :doubted(:no_history) }
 
@@ -445,9 +525,14 @@ fn Judge.search(edit self, sequence: [Text], subject: Str, outcome: Outcome) -> 
     was_shown(tests, failure, subject, outcome)
   }
 
+  claim if succeeds and result is :confirmed(_, failure) and outcome is :failed(first) {
+    failure.cause == first.cause
+  }
+
   claim if succeeds and result is not :same_alone { is_steady_alone(outcome is :failed(_)) }
   claim (fails FailedStart(_)) == has_start_failed()
   claim before Worker.start(_) { not has_start_failed() }
+  claim has_kept_watch(old @watch, @watch)
 
   suspects = shrink(sequence, shorter => @reproduce(shorter, subject, outcome) is not none)
   @confirm(suspects, subject, outcome)

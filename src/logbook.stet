@@ -57,6 +57,14 @@ pub fn Logbook.run_of(self, name: Str) -> read Run {
   @histories[place.worker].runs[place.position]
 }
 
+pub spec fn Logbook.shows_pass(self, name: Str) -> Bool {
+  @has_run(name) and @run_of(name).outcome is :passed
+}
+
+pub spec fn Logbook.shows_failure(self, name: Str) -> Bool {
+  @has_run(name) and @run_of(name).outcome is :failed(_)
+}
+
 // Returns the tests that ran before this one on its worker, earliest first.
 pub fn Logbook.predecessors(self, name: Str) -> List<Text> {
   claim every history in @histories {
@@ -71,7 +79,12 @@ pub fn Logbook.predecessors(self, name: Str) -> List<Text> {
   @histories[place.worker].runs[..place.position].map(run => copy run.name)
 }
 
-pub fn Logbook.was_first(self, name: Str) -> Bool { @place_of(name).position == 0 }
+pub fn Logbook.was_first(self, name: Str) -> Bool {
+  claim result
+    == any history in @histories { history.runs.first() is some(run) and run.name == name }
+
+  @place_of(name).position == 0
+}
 
 fn Logbook.place_of(self, name: Str) -> Place {
   @places.get(name) else panic("every test is dealt to a worker")

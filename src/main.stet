@@ -76,6 +76,15 @@ fn run(options: Options) -> u8 {
     }
   }
 
+  // The verdicts take in the sweeps of the listed tests exactly if this is a hunt.
+  claim before Judge.judge_all(_, evidence, names) {
+    if options.hunt {
+      any hunt.sweep_both_ways(_, _, swept) returned found { swept == names and found == evidence }
+    } else {
+      evidence.sweeps.is_empty() and evidence.failed_start is none
+    }
+  }
+
   // Once a worker has got ready, only a cancel can keep that report from being written.
   claim Worker.start never returned _ or io.write_stdout called or fails Canceled(_)
 

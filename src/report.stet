@@ -95,6 +95,13 @@ fn report_lines(findings: [Finding]) -> List<Text> {
       + members(findings, :spoiled)
   )
   lines.append(section_lines(findings, :dependent))
+  prove without_remarks(lines) == all_statements(
+    members(findings, :passed)
+      + members(findings, :broken)
+      + members(findings, :erratic)
+      + members(findings, :spoiled)
+      + members(findings, :dependent)
+  )
   lines.append(section_lines(findings, :unjudged))
   lines.push(summary(findings))
   lines
@@ -138,6 +145,8 @@ fn entry(finding: Finding) -> List<Text> {
     lines.append(need.helpers.map(name => "    needs {name}"))
   }
 
+  prove lines == statements(finding)
+  prove every line in lines { is_statement(line) }
   lines + remarks(finding.verdict)
 }
 

@@ -1,7 +1,7 @@
 // Watches the replays for a pass by a test that has never passed. It can be a predecessor there,
 // and pass because the test that used to undo its helper's work has been dropped.
 
-pub type Watch { watched: Set<Text>, first_passes: Map<Text, Pass> }
+pub type Watch { pub readonly watched: Set<Text>, first_passes: Map<Text, Pass> }
 
 // Many tests can first pass in one replay, so they share its `sequence`.
 data Pass { sequence: Frozen<List<Text>>, position: Size } where position <= sequence.size

@@ -82,7 +82,6 @@ pub fn deal(recipe: Recipe, names: [Text], jobs: Jobs) -> Dealing {
     prove Worker.start failed FailedStart(_) or every seat in seats { seat.failed_start is none }
     lost = seats.filter(seat => seat.failed_start is not none)
     failed_start = lost.min_by(seat => seat.ended)?.failed_start
-    prove Worker.start failed FailedStart(_) or failed_start is none
     book = Logbook.new(seats.flat_map(seat => seat.histories))
     if book.histories.is_empty() and failed_start is some(reason) { fail reason }
     if lost.size < seats.size and not names.all(name => book.has(name)) {

@@ -491,6 +491,7 @@ fn Judge.explain(
   if not known.is_empty() and @reproduce(known, subject, outcome) is not none {
     match @search(known, subject, outcome) {
       :confirmed(tests, failure) => {
+        // They're drawn from `known`, which is drawn from the history.
         proof shrinker.drawing_twice_keeps_order(history, named, tests)
         return :found(tests, failure)
       }

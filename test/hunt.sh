@@ -114,6 +114,18 @@ erratic [ ! -e once ] && touch once
 2 tests: 1 passed, 0 broken, 1 erratic, 0 spoiled
 END
 
+# One run finds all ten victims and five dependent tests among 200, whatever times the last one saved.
+for n in 1 2 3 4 5 6 7 8 9 10; do
+  printf '%s\n' "x$n=1" "[ -z \"\$x$n\" ]"
+  [ "$n" -gt 5 ] || printf '%s\n' "y$n=1" "[ -n \"\$y$n\" ]"
+done > special
+seq -f ': %g' 170 | cat - special | awk '{ print NR * 77 % 200, $0 }' | sort -n | cut -d ' ' -f 2- > list
+for _ in 1 2; do
+  expect_exit 1 "$PROGRAM" --hunt -j 4 sh worker.sh < list
+  expect_line out '200 tests: 185 passed, 0 broken, 0 erratic, 10 spoiled, 5 dependent'
+done
+rm .spoiled-times.json
+
 # No worker will start for the second sweep.
 make_worker <<'END'
 echo >> starts

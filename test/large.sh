@@ -7,6 +7,7 @@ make_worker <<'END'
 loads() { loaded=yes; }
 fires() { fired=$loaded; }
 victim() { [ -z "$fired" ]; }
+needy() { [ -n "$loaded" ]; }
 crashes() { exit 1; }
 END
 
@@ -21,6 +22,26 @@ spoiled victim
     The worker reported a failure.
 
 10,003 tests: 10,002 passed, 0 broken, 0 erratic, 1 spoiled
+END
+
+# A hunt finds a test at the start that needs one near the end, and a victim that's dealt too soon.
+rm .spoiled-times.json
+seq -f 'true %g' 5000 | sed -e '1i needy' -e '1i victim' -e '2000a fires' -e '4000a loads' > list
+expect_exit 1 "$PROGRAM" --hunt -j 4 --tests list sh worker.sh
+grep -v '^passed ' out > rest
+diff - rest <<'END'
+
+spoiled victim
+    by loads
+    by fires
+    The worker reported a failure.
+
+dependent needy
+    needs loads
+    It fails alone.
+    The worker reported a failure.
+
+5,004 tests: 5,002 passed, 0 broken, 0 erratic, 1 spoiled, 1 dependent
 END
 
 { seq -f 'true %g' 50000; seq -f 'crashes %g' 200; } > list

@@ -4,6 +4,7 @@ import time
 import unittest
 
 settings = {"tax_percent": 10}
+coupons = {}
 
 
 def total(cents):
@@ -11,6 +12,14 @@ def total(cents):
 
 
 class Shop(unittest.TestCase):
+    def test_coupon_added(self):
+        time.sleep(0.1)
+        coupons["WELCOME"] = 20
+        self.assertIn("WELCOME", coupons)
+
+    def test_coupon_used(self):
+        self.assertEqual(coupons.get("WELCOME"), 20)  # Only the test above adds it.
+
     def test_duty_free(self):
         time.sleep(0.2)
         settings["tax_percent"] = 0  # This is never put back.

@@ -76,6 +76,11 @@ fn run(options: Options) -> u8 {
     }
   }
 
+  // A hunt builds on that first dealing, so a sweep can't stand in for it.
+  claim before hunt.sweep_both_ways(_, dealt, _) {
+    dealer.deal.calls.size == 1 and any dealer.deal returned dealing { dealing.book == dealt }
+  }
+
   // The verdicts take in the sweeps of the listed tests exactly if this is a hunt.
   claim before Judge.judge_all(_, evidence, names) {
     if options.hunt {

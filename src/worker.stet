@@ -23,7 +23,12 @@ const max_pipe_bytes = 1 << 20
 const grace = 2s
 
 // How to start a worker. `time_limit` applies to starting up, and then to each test.
-pub data Recipe { program: Setting, arguments: List<Text>, time_limit: Duration }
+pub data Recipe {
+  program: Setting,
+  arguments: List<Text>,
+  time_limit: Duration,
+  deadline: MonotonicTime? = none,  // when a worker is stopped, whatever it's doing
+}
 
 // Why a worker didn't get ready. That's no test's failure.
 pub type FailedStart = cannot_start(LogLine) | never_ready(Failure)
@@ -37,6 +42,10 @@ pub FailedStart is Shown {
     }
   }
 }
+
+// The deadline has come, and any worker has been stopped. That's no test's failure, and no failed
+// start.
+pub data OutOfTime {}
 
 // This ends the whole run.
 pub data Canceled {}
@@ -65,6 +74,7 @@ pub type Worker {
   replies: net.Conn,
   output: net.ConnId,
   time_limit: Duration,
+  deadline: MonotonicTime?,
 }
 
 // Starts a new process, and waits until it says that it's ready. Waiting keeps its start-up out of
@@ -74,6 +84,7 @@ pub fn Worker.start(recipe: Recipe) -> Worker {
     exec.start.calls.size == 1 and exec.start returned :started(_)
   }
 
+  if recipe.deadline is some(deadline) and Clock.monotonic() >= deadline { fail OutOfTime {} }
   worker = spawn(recipe)
   if worker.observe(() => worker.wait_until_ready()) is :failed(failure) {
     fail FailedStart.never_ready(failure)
@@ -115,10 +126,11 @@ spec fn was_answered(answer: Answer) -> Bool {
 // Closes the requests, which asks the worker to exit, and stops it if it doesn't.
 pub fn Worker.finish(take self) {
   Net.close(@requests)
+  patience = time_allowed(grace, @deadline)
   _ = tasks.race(
     () => @collect_output(),
     () => {
-      if tasks.limit_waits(grace, () => exec.wait_for_end(@child)) is :timed_out { @stop() }
+      if tasks.limit_waits(patience, () => exec.wait_for_end(@child)) is :timed_out { @stop() }
     },
   )
 }
@@ -145,7 +157,14 @@ fn spawn(recipe: Recipe) -> Worker {
   }
 
   output = Exec.stream(child, :output) else panic("the output is a pipe")
-  Worker { child, requests, replies, output, time_limit: recipe.time_limit }
+  Worker {
+    child,
+    requests,
+    replies,
+    output,
+    time_limit: recipe.time_limit,
+    deadline: recipe.deadline,
+  }
 }
 
 // Returns the read end and the write end.
@@ -156,13 +175,20 @@ fn open_pipe() -> (net.Conn, net.Conn) {
   }
 }
 
-// Runs `exchange` under the time limit, and meanwhile reads what the worker prints, so that it
-// never blocks on a full pipe. `exchange` returns none if all went well.
+// How much of a wait of `limit`, starting now, comes before the `deadline`.
+fn time_allowed(limit: Duration, deadline: MonotonicTime?) -> Duration {
+  end = deadline else return limit
+  min(limit, end - Clock.monotonic())
+}
+
+// Runs `exchange` under the time limit and the deadline, and meanwhile reads what the worker
+// prints, so that it never blocks on a full pipe. `exchange` returns none if all went well.
 fn Worker.observe(self, exchange: concurrent fn() -> Cause?) -> Outcome {
+  patience = time_allowed(@time_limit, @deadline)
   (printed, problem) = tasks.race(
     () => @collect_output(),
     () => {
-      cause = tasks.limit_waits(@time_limit, exchange)
+      cause = tasks.limit_waits(patience, exchange)
       if cause == :timed_out { @stop() }
       cause
     },
@@ -170,6 +196,9 @@ fn Worker.observe(self, exchange: concurrent fn() -> Cause?) -> Outcome {
 
   // A cancel ends waits as the time limit does, and mustn't be held against the test.
   if tasks.is_canceled() { fail Canceled {} }
+
+  // Nor must the deadline, if that kept the test from having all of its own time.
+  if problem == :timed_out and patience < @time_limit { fail OutOfTime {} }
   :failed(Failure { cause: problem else return :passed, output: printed.utf8_lossy() })
 }
 

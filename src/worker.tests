@@ -109,3 +109,62 @@ test "a worker that exits when it's asked to gets no signal, and isn't waited fo
     expect has_taken(0s, started) and Exec.signals.is_empty()
   })
 }
+
+fn recipe_for(time: Duration) -> Recipe {
+  Recipe { ..recipe(), deadline: Clock.monotonic() + time }
+}
+
+fn worker_for(time: Duration) -> Worker {
+  Worker.start(recipe_for(time)) catch e { panic("{e}") }
+}
+
+test "at the deadline, a test is stopped as if it ran out of time, but hasn't failed"
+    with scenarios {
+  (name, stopped) = each(("hangs:1900", 11.9s), ("hangs:2100", 12s))
+  in_process(() => {
+    started = Clock.monotonic()
+    process = worker_for(10s)
+    _ = failure_of(process, "sleep:6+fail")
+    expect process.run(name) fails OutOfTime {}
+    expect has_taken(stopped, started) and Exec.signals.starts_with([:term])
+  })
+}
+
+test "a test that runs out of its own time before the deadline has failed" with scenarios {
+  in_process(() => {
+    expect failure_of(worker_for(61s), "hangs:1900")
+      == Failure { cause: :timed_out, output: "got SIGTERM\ncleaned up\n" }
+  })
+}
+
+test "after the deadline, no test is sent and no worker is started" with scenarios {
+  in_process(() => {
+    process = worker_for(1s)
+    _ = tasks.sleep(2s)
+    expect process.run("a") fails OutOfTime {}
+    expect Worker.start(recipe_for(each(0s, -1s))) fails OutOfTime {}
+    expect fake_suite.Witness.hands().map(hand => hand.names.size) == [0]
+  })
+}
+
+test "a worker that isn't ready by the deadline is stopped, and isn't a failed start"
+    with scenarios {
+  with_worker(
+    () => fake_suite.work([:slow]),
+    () => {
+      started = Clock.monotonic()
+      expect Worker.start(recipe_for(10s)) fails OutOfTime {}
+      expect has_taken(10s, started) and Exec.signals.starts_with([:term])
+    },
+  )
+}
+
+test "the deadline ends a worker's time to exit" with scenarios {
+  in_process(() => {
+    started = Clock.monotonic()
+    process = worker_for(500ms)
+    _ = failure_of(process, "lingers+fail")
+    process.finish()
+    expect has_taken(2.5s, started) and Exec.signals == [:term, :cont, :kill]
+  })
+}

@@ -3,9 +3,9 @@ import ./evidence { Evidence }
 import ./experiment { has_kept_watch, replay, was_seen_passing }
 import ./outcome { Failure, Outcome }
 import ./shrinker { is_drawn_from, shrink }
-import ./verdict { Blame, Doubt, Finding, Need, Progress, Verdict }
+import ./verdict { Blame, Doubt, Finding, Halt, Need, Progress, Verdict }
 import ./watch { Watch }
-import ./worker { FailedStart, Recipe, Worker }
+import ./worker { FailedStart, OutOfTime, Recipe, Worker }
 
 // How many times in a row an experiment has to come out the same way to be believed.
 pub type Repeats = Int where it >= 1, "has to be at least 1"
@@ -48,7 +48,8 @@ pub fn Judge.judge_all(take self, evidence: Evidence, names: [Text]) -> Judgment
     }
   }
 
-  // A test is unjudged only if it was never dealt or missed a sweep, or a start has failed.
+  // A test is unjudged only if it was never dealt or missed a sweep, or for the reason that's
+  // given: a start has failed, or the time has run out.
   claim if succeeds {
     every finding in result.findings {
       if finding.verdict is :unjudged(progress) { is_excused(evidence, finding.name, progress) }
@@ -58,17 +59,18 @@ pub fn Judge.judge_all(take self, evidence: Evidence, names: [Text]) -> Judgment
   // No test is tried off the record.
   claim never uses replay except [Judge.judge, Judge.reconsider]
 
-  // After a failed start, no more workers are started.
-  claim before Worker.start(_) { evidence.failed_start is none and not has_start_failed() }
+  // After a failed start, or once the time has run out, no more workers are started.
+  claim before Worker.start(_) { evidence.failed_start is none and not has_halted() }
 
   @watch = Watch.new(names.filter(name => evidence.is_hunt() and not evidence.has_passed(name)))
   spec at_first = @watch
   var findings = List<Finding>(), blamed = Set<Text>(), helpers = Set<Text>()
-  var failed_start = copy evidence.failed_start
+  var halt = evidence.failed_start.map(reason => Halt.failed_start(reason))
   for index, name in names {
     invariant findings.size == index
-    invariant (failed_start is not none)
+    invariant (halt is some(:failed_start(_)))
       == (evidence.failed_start is not none or has_start_failed())
+    invariant (halt is some(:out_of_time)) == has_time_run_out()
     invariant has_kept_watch(at_first, @watch)
     invariant every done, finding in findings { finding.name == names[done] }
     invariant every finding in findings { was_judged(finding, evidence) }
@@ -81,8 +83,8 @@ pub fn Judge.judge_all(take self, evidence: Evidence, names: [Text]) -> Judgment
       if finding.verdict is :unjudged(progress) { is_excused(evidence, finding.name, progress) }
     }
 
-    so_far = @judge(evidence, name, blamed, edit failed_start)
-    conclusion = @reconsider(evidence, name, so_far, edit helpers, edit failed_start)
+    so_far = @judge(evidence, name, blamed, edit halt)
+    conclusion = @reconsider(evidence, name, so_far, edit helpers, edit halt)
     if conclusion is :spoiled(blame) { blamed.extend(blame.culprits) }
     findings.push(Finding { name, verdict: conclusion })
   }
@@ -90,8 +92,9 @@ pub fn Judge.judge_all(take self, evidence: Evidence, names: [Text]) -> Judgment
   // A test can pass in another's replay after it was found broken.
   while findings.find_where(finding => is_refuted(finding, @watch)) is some(index) {
     invariant findings.size == names.size
-    invariant (failed_start is not none)
+    invariant (halt is some(:failed_start(_)))
       == (evidence.failed_start is not none or has_start_failed())
+    invariant (halt is some(:out_of_time)) == has_time_run_out()
     invariant has_kept_watch(at_first, @watch)
     invariant every done, finding in findings { finding.name == names[done] }
     invariant every finding in findings { was_judged(finding, evidence) }
@@ -105,11 +108,13 @@ pub fn Judge.judge_all(take self, evidence: Evidence, names: [Text]) -> Judgment
     }
 
     edit finding = findings[index]
-    finding.verdict =
-      @reconsider(evidence, finding.name, finding.verdict, edit helpers, edit failed_start)
+    finding.verdict = @reconsider(evidence, finding.name, finding.verdict, edit helpers, edit halt)
   }
 
-  Judgment { findings, failed_start }
+  Judgment {
+    findings,
+    failed_start: if halt is some(:failed_start(reason)) { reason } else { none },
+  }
 }
 
 fn is_refuted(finding: Finding, watch: Watch) -> Bool {
@@ -121,7 +126,7 @@ spec fn is_founded(finding: Finding, evidence: Evidence) -> Bool {
   if finding.verdict is :broken(failure) {
     has_failed_alone(name)
       and never_passed(evidence, name)
-      and has_got_to(:failed(failure), evidence, name)
+      and first_failed_with(failure, evidence, name)
   } else if finding.verdict is :erratic(_, doubt) {
     has_passed(evidence, name, doubt)
   } else if finding.verdict is :spoiled(blame) {
@@ -174,11 +179,26 @@ spec fn has_passed(evidence: Evidence, name: Str, doubt: Doubt) -> Bool {
 
 spec fn has_start_failed() -> Bool { Worker.start failed FailedStart(_) }
 
+spec fn has_time_run_out() -> Bool { replay failed OutOfTime(_) }
+
+spec fn has_halted() -> Bool {
+  Worker.start failed FailedStart(_) or replay failed OutOfTime(_)
+}
+
+// Whether the halt, which began as `earlier`, has noted just what has put an end to the judging.
+spec fn has_kept_halt(earlier: Halt?, later: Halt?) -> Bool {
+  (later is some(:failed_start(_)))
+      == (earlier is some(:failed_start(_)) or Worker.start failed FailedStart(_))
+    and (later is some(:out_of_time))
+      == (earlier is some(:out_of_time) or replay failed OutOfTime(_))
+}
+
 spec fn is_excused(evidence: Evidence, name: Str, progress: Progress) -> Bool {
   has_got_to(progress, evidence, name)
-    and (progress is not :failed(_)
+    and (progress is not :failed(_, :failed_start(_))
       or evidence.failed_start is not none
       or Worker.start failed FailedStart(_))
+    and (progress is not :failed(_, :out_of_time) or replay failed OutOfTime(_))
 }
 
 spec fn has_got_to(progress: Progress, evidence: Evidence, name: Str) -> Bool {
@@ -186,8 +206,12 @@ spec fn has_got_to(progress: Progress, evidence: Evidence, name: Str) -> Bool {
     :never_dealt => not evidence.dealt.has_run(name)
     :missed_sweep => evidence.first_failure(name) is none
       and any book in evidence.sweeps { not book.has_run(name) }
-    :failed(failure) => evidence.first_failure(name) is some(first) and first.failure == failure
+    :failed(failure, _) => first_failed_with(failure, evidence, name)
   }
+}
+
+spec fn first_failed_with(failure: Failure, evidence: Evidence, name: Str) -> Bool {
+  evidence.first_failure(name) is some(first) and first.failure == failure
 }
 
 spec fn ran_before_failure(culprits: [Text], evidence: Evidence, victim: Str) -> Bool {
@@ -234,13 +258,13 @@ spec fn is_steady_alone(passes: Bool) -> Bool {
   }
 }
 
-// Once there's a `failed_start`, no test is tried again.
+// Once there's a `halt`, no test is tried again.
 fn Judge.judge(
   edit self,
   evidence: Evidence,
   name: Str,
   blamed: Set<Text>,
-  edit failed_start: FailedStart?,
+  edit halt: Halt?,
 ) -> Verdict {
   // No retry turns a failure into a pass.
   claim if succeeds { (result is :passed) == always_passed(evidence, name) }
@@ -262,7 +286,7 @@ fn Judge.judge(
 
   // The evidence that `diagnose` finds is about this test.
   claim if succeeds and result is :broken(failure) {
-    has_failed_alone(name) and has_got_to(:failed(failure), evidence, name)
+    has_failed_alone(name) and first_failed_with(failure, evidence, name)
   }
 
   claim if succeeds and result is :erratic(_, doubt) {
@@ -275,13 +299,10 @@ fn Judge.judge(
 
   claim if succeeds and result is :spoiled(blame) { explains(blame, evidence, name) }
 
-  // A failed start leaves this test unjudged, and is the last start.
-  claim if succeeds and has_start_failed() { result is :unjudged(:failed(_)) }
-  claim if succeeds {
-    (failed_start is not none) == (old failed_start is not none or has_start_failed())
-  }
-
-  claim before Worker.start(_) { old failed_start is none and not has_start_failed() }
+  // A failed start or the end of the time leaves this test unjudged, and no start follows it.
+  claim if succeeds and has_halted() { result is :unjudged(:failed(_, _)) }
+  claim if succeeds { has_kept_halt(old halt, halt) }
+  claim before Worker.start(_) { old halt is none and not has_halted() }
 
   // Nothing else does, unless it was never dealt or missed a sweep.
   claim if succeeds {
@@ -289,7 +310,7 @@ fn Judge.judge(
   }
 
   claim if succeeds and result is :unjudged(progress) { has_got_to(progress, evidence, name) }
-  claim if succeeds and result is :unjudged(:failed(_)) { failed_start is not none }
+  claim if succeeds and result is :unjudged(:failed(_, reason)) { halt == reason }
   claim if succeeds { result is not :dependent(_) }
   claim has_kept_watch(old @watch, @watch)
 
@@ -298,11 +319,17 @@ fn Judge.judge(
     return if evidence.missed_sweep(name) { :unjudged(:missed_sweep) } else { :passed }
   }
 
-  if failed_start is not none { return :unjudged(:failed(first.failure)) }
+  if halt is some(reason) { return :unjudged(:failed(first.failure, reason)) }
   swept_alone = evidence.runs_alone(name)
-  @diagnose(name, first.failure, first.history, swept_alone, blamed) catch FailedStart(reason) {
-    failed_start = reason
-    :unjudged(:failed(first.failure))
+  @diagnose(name, first.failure, first.history, swept_alone, blamed) catch e {
+    reason: Halt = match e {
+      FailedStart(start) => :failed_start(start)
+      OutOfTime(_) => :out_of_time
+      else => fail e
+    }
+
+    halt = reason
+    :unjudged(:failed(first.failure, reason))
   }
 }
 
@@ -314,7 +341,7 @@ fn Judge.reconsider(
   name: Str,
   so_far: Verdict,
   edit helpers: Set<Text>,
-  edit failed_start: FailedStart?,
+  edit halt: Halt?,
 ) -> Verdict {
   // Just a broken test that has passed gets another verdict.
   claim if succeeds {
@@ -322,7 +349,7 @@ fn Judge.reconsider(
         and (not never_passed(evidence, name) or (old @watch).has_passed(name)) {
       result is :dependent(_)
         or result == :erratic(first, :no_helpers)
-        or result == :unjudged(:failed(first))
+        or (halt is some(reason) and result == :unjudged(:failed(first, reason)))
     } else {
       result == so_far and Worker.start never called
     }
@@ -339,22 +366,26 @@ fn Judge.reconsider(
     was_shown(need.helpers, need.failure, name, :passed) and is_steady_alone(false)
   }
 
-  // A failed start leaves it unjudged, and is the last start. Nothing else does.
-  claim if succeeds and has_start_failed() { result is :unjudged(_) }
-  claim if succeeds and so_far is :broken(_) and result is :unjudged(_) { failed_start is not none }
-  claim if succeeds {
-    (failed_start is not none) == (old failed_start is not none or has_start_failed())
-  }
-
-  claim before Worker.start(_) { old failed_start is none and not has_start_failed() }
+  // A failed start or the end of the time leaves it unjudged, and no start follows. Nothing else
+  // does.
+  claim if succeeds and has_halted() { result is :unjudged(_) }
+  claim if succeeds and so_far is :broken(_) and result is :unjudged(_) { halt is not none }
+  claim if succeeds { has_kept_halt(old halt, halt) }
+  claim before Worker.start(_) { old halt is none and not has_halted() }
   claim has_kept_watch(old @watch, @watch)
 
   :broken(failure) = so_far else return so_far
   history = evidence.first_pass(name) else @watch.first_pass(name) else return so_far
-  if failed_start is not none { return :unjudged(:failed(failure)) }
-  explanation = @explain(name, :passed, history, helpers) catch FailedStart(reason) {
-    failed_start = reason
-    return :unjudged(:failed(failure))
+  if halt is some(reason) { return :unjudged(:failed(failure, reason)) }
+  explanation = @explain(name, :passed, history, helpers) catch e {
+    reason: Halt = match e {
+      FailedStart(start) => :failed_start(start)
+      OutOfTime(_) => :out_of_time
+      else => fail e
+    }
+
+    halt = reason
+    return :unjudged(:failed(failure, reason))
   }
 
   :found(needed, alone) = explanation else return :erratic(failure, :no_helpers)
@@ -374,9 +405,10 @@ fn Judge.diagnose(
 ) -> Verdict {
   claim if succeeds { result is :broken(_) | :erratic(_, _) | :spoiled(_) }
 
-  // A failed start ends it with no verdict.
+  // A failed start or the end of the time ends it with no verdict.
   claim (fails FailedStart(_)) == has_start_failed()
-  claim before Worker.start(_) { not has_start_failed() }
+  claim (fails OutOfTime(_)) == has_time_run_out()
+  claim before Worker.start(_) { not has_halted() }
 
   // A broken test has failed alone, and never passed.
   claim if succeeds and result is :broken(shown) { shown == failure }
@@ -481,7 +513,8 @@ fn Judge.explain(
   }
 
   claim (fails FailedStart(_)) == has_start_failed()
-  claim before Worker.start(_) { not has_start_failed() }
+  claim (fails OutOfTime(_)) == has_time_run_out()
+  claim before Worker.start(_) { not has_halted() }
   claim has_kept_watch(old @watch, @watch)
 
   if history.is_empty() { return :doubted(:no_history) }
@@ -532,7 +565,8 @@ fn Judge.search(edit self, sequence: [Text], subject: Str, outcome: Outcome) -> 
 
   claim if succeeds and result is not :same_alone { is_steady_alone(outcome is :failed(_)) }
   claim (fails FailedStart(_)) == has_start_failed()
-  claim before Worker.start(_) { not has_start_failed() }
+  claim (fails OutOfTime(_)) == has_time_run_out()
+  claim before Worker.start(_) { not has_halted() }
   claim has_kept_watch(old @watch, @watch)
 
   suspects = shrink(sequence, shorter => @reproduce(shorter, subject, outcome) is not none)

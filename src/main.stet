@@ -21,11 +21,14 @@ data Options {
   repeats: Repeats = 3,   // how many times each retry has to come out the same way
   times: cli.File?,       // where to keep how long each test took (default: .spoiled-times.json)
   hunt: Bool,             // also run the tests in order and in reverse, to find lucky passes
-  worker: cli.Setting,    // the program that runs the tests
-  arguments: cli.Rest,    // its arguments
+  // the time limit for all the retries and replays together (default: none)
+  judge_time: JudgeTime?,
+  worker: cli.Setting,  // the program that runs the tests
+  arguments: cli.Rest,  // its arguments
 }
 
 type Timeout = Duration where it > 0s, "has to be more than 0s"
+type JudgeTime = Duration where it >= 0s, "has to be at least 0s"
 
 Options is cli.Cli {
   tests as "-t --tests FILE"
@@ -34,6 +37,7 @@ Options is cli.Cli {
   repeats as "--repeats N"
   times as "--times FILE"
   hunt as "--hunt"
+  judge_time as "--judge-time DURATION"
   worker as "WORKER"
   arguments as "ARGUMENT"
 }
@@ -124,7 +128,11 @@ fn run(options: Options) -> u8 {
     Evidence { dealt: dealing.book }
   }
 
-  judgment = Judge { recipe, repeats: options.repeats }.judge_all(evidence, names)
+  // The clock starts here, so the dealing and the sweeps have no deadline.
+  deadline = options.judge_time.map(allowance => Clock.monotonic() + allowance)
+  judgment = Judge { recipe: Recipe { ..recipe, deadline }, repeats: options.repeats }.judge_all(
+    evidence, names,
+  )
   if (dealing.failed_start else judgment.failed_start) is some(first) { complain(first) }
   io.write_stdout(report.render(judgment.findings))
   exit_code(judgment.findings)

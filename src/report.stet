@@ -163,8 +163,10 @@ fn remarks(conclusion: Verdict) -> List<Text> {
     :unjudged(:missed_sweep) => [
       "    It passed, and no worker could be started to finish the hunt.",
     ]
-    :unjudged(:failed(failure)) =>
+    :unjudged(:failed(failure, :failed_start(_))) =>
       ["    It failed, and no worker could be started to find out why."] + describe(failure)
+    :unjudged(:failed(failure, :out_of_time)) =>
+      ["    It failed, and the time for judging ran out."] + describe(failure)
   }
 }
 

@@ -1,5 +1,6 @@
 // What the runner concludes about a test.
 import ./outcome { Failure }
+import ./worker { FailedStart }
 
 pub data Finding { name: Text, verdict: Verdict }
 
@@ -11,11 +12,14 @@ pub type Verdict =
   | dependent(Need)
   | unjudged(Progress)
 
-// How far a test had got when workers stopped starting.
+// How far a test had got when workers stopped starting, or the time for judging ran out.
 pub type Progress =
   | never_dealt
-  | missed_sweep     // it has only passed
-  | failed(Failure)  // how it first failed
+  | missed_sweep           // it has only passed
+  | failed(Failure, Halt)  // how it first failed
+
+// Why no more tests are retried or replayed.
+pub type Halt = failed_start(FailedStart) | out_of_time
 
 // Running `culprits` in order on a fresh worker, and then the victim, gave `failure`.
 pub data Blame { culprits: List<Text>, failure: Failure }

@@ -1,0 +1,131 @@
+#!/bin/sh
+# Tries the built program's limit on judging, on real processes.
+set -e
+. "$(dirname "$0")/helpers.sh"
+
+# Runs the tests that follow the exit code and the options, in that order, on one worker. Standard
+# error has to stay empty.
+judge() {
+  exit_code=$1 options=$2
+  shift 2
+  printf '%s\n' "$@" > list
+  expect_exit "$exit_code" "$PROGRAM" $options -j 1 sh worker.sh < list
+  diff /dev/null err
+  rm .spoiled-times.json
+}
+
+make_worker < /dev/null
+
+# The limit isn't reached, even if it's longer than the clock can count.
+for time in 1m 300000000h; do
+  judge 1 "--hunt --judge-time $time" '[ -z "$x" ]' x=1 '[ -n "$x" ]' false
+  diff - out <<'END'
+passed x=1
+
+broken false
+    It fails alone too.
+    The worker reported a failure.
+
+spoiled [ -z "$x" ]
+    by x=1
+    The worker reported a failure.
+
+dependent [ -n "$x" ]
+    needs x=1
+    It fails alone.
+    The worker reported a failure.
+
+4 tests: 1 passed, 1 broken, 0 erratic, 1 spoiled, 1 dependent
+END
+done
+
+# With no time, nothing is retried.
+judge 2 '--judge-time 0s' true 'printf a >> runs; echo oops; false' 'exit 3'
+diff - out <<'END'
+passed true
+
+unjudged printf a >> runs; echo oops; false
+    It failed, and the time for judging ran out.
+    The worker reported a failure.
+    | oops
+unjudged exit 3
+    It failed, and the time for judging ran out.
+    The worker exited with code 3.
+
+3 tests: 1 passed, 0 broken, 0 erratic, 0 spoiled, 2 unjudged
+END
+judge 0 '--judge-time 0s' '[ "$(cat runs)" = a ]'
+diff - out <<'END'
+passed [ "$(cat runs)" = a ]
+
+1 test: 1 passed, 0 broken, 0 erratic, 0 spoiled
+END
+
+# The sweeps are still made.
+judge 2 '--hunt --judge-time 0s' '[ -z "$x" ]' x=1
+diff - out <<'END'
+passed x=1
+
+unjudged [ -z "$x" ]
+    It failed, and the time for judging ran out.
+    The worker reported a failure.
+
+2 tests: 1 passed, 0 broken, 0 erratic, 0 spoiled, 1 unjudged
+END
+
+# A retry hangs, and ignores SIGTERM.
+judge 2 '--judge-time 1500ms' \
+  false 'if [ -e seen ]; then trap "" TERM; sleep 30; fi; touch seen; echo first; false' 'exit 3' true
+diff - out <<'END'
+passed true
+
+broken false
+    It fails alone too.
+    The worker reported a failure.
+
+unjudged if [ -e seen ]; then trap "" TERM; sleep 30; fi; touch seen; echo first; false
+    It failed, and the time for judging ran out.
+    The worker reported a failure.
+    | first
+unjudged exit 3
+    It failed, and the time for judging ran out.
+    The worker exited with code 3.
+
+4 tests: 1 passed, 1 broken, 0 erratic, 0 spoiled, 2 unjudged
+END
+
+# It's one allowance for all the tests.
+judge 2 '--judge-time 2700ms' 'sleep 0.6; false # a' 'sleep 0.6; false # b'
+diff - out <<'END'
+broken sleep 0.6; false # a
+    It fails alone too.
+    The worker reported a failure.
+
+unjudged sleep 0.6; false # b
+    It failed, and the time for judging ran out.
+    The worker reported a failure.
+
+2 tests: 0 passed, 1 broken, 0 erratic, 0 spoiled, 1 unjudged
+END
+
+# The dealing and the sweeps take none of it.
+judge 1 '--hunt --judge-time 1s' 'sleep 1.2' false
+diff - out <<'END'
+passed sleep 1.2
+
+broken false
+    It fails alone too.
+    The worker reported a failure.
+
+2 tests: 1 passed, 1 broken, 0 erratic, 0 spoiled
+END
+
+for time in soon -1s; do
+  echo 'touch ran' | expect_exit 2 "$PROGRAM" --judge-time $time -j 1 sh worker.sh
+  expect_text err judge-time
+  diff /dev/null out
+  [ ! -e ran ]
+done
+
+expect_exit 0 "$PROGRAM" --help
+expect_text out '--judge-time DURATION'

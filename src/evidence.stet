@@ -12,8 +12,9 @@ pub data Evidence {
 // The logbooks, earliest first.
 pub spec fn Evidence.rounds(self) -> [Logbook] { [@dealt] + @sweeps }
 
-// `history` is what that worker had run before the test.
-pub data FirstFailure { failure: Failure, history: List<Text> }
+// `book` has what that worker had run before the test. That isn't copied out here, since doing so
+// for every failure in a long history would hold up the report once the time for judging is up.
+pub data FirstFailure { failure: Failure, book: read Logbook }
 
 pub fn Evidence.first_failure(self, name: Str) -> FirstFailure? {
   claim (result is none) == every book in @rounds() { not book.shows_failure(name) }
@@ -21,7 +22,7 @@ pub fn Evidence.first_failure(self, name: Str) -> FirstFailure? {
     any round, book in @rounds() {
       book.has_run(name)
         and book.run_of(name).outcome == :failed(first.failure)
-        and first.history == book.predecessors(name)
+        and identical(first.book, book)
         and every earlier in 0..round { not @rounds()[earlier].shows_failure(name) }
     }
   }
@@ -37,7 +38,7 @@ pub fn Evidence.first_failure(self, name: Str) -> FirstFailure? {
 fn failure_in(book: Logbook, name: Str) -> FirstFailure? {
   if not book.has(name) { return none }
   :failed(failure) = book.run_of(name).outcome else return none
-  FirstFailure { failure, history: book.predecessors(name) }
+  FirstFailure { failure, book }
 }
 
 // Returns what the test's worker had run before it first passed.

@@ -215,7 +215,8 @@ spec fn first_failed_with(failure: Failure, evidence: Evidence, name: Str) -> Bo
 }
 
 spec fn ran_before_failure(culprits: [Text], evidence: Evidence, victim: Str) -> Bool {
-  evidence.first_failure(victim) is some(first) and is_drawn_from(culprits, first.history)
+  evidence.first_failure(victim) is some(first)
+    and is_drawn_from(culprits, first.book.predecessors(victim))
 }
 
 // If that pass was in a replay, this only says that there was one.
@@ -321,7 +322,8 @@ fn Judge.judge(
 
   if halt is some(reason) { return :unjudged(:failed(first.failure, reason)) }
   swept_alone = evidence.runs_alone(name)
-  @diagnose(name, first.failure, first.history, swept_alone, blamed) catch e {
+  history = first.book.predecessors(name)
+  @diagnose(name, first.failure, history, swept_alone, blamed) catch e {
     reason: Halt = match e {
       FailedStart(start) => :failed_start(start)
       OutOfTime(_) => :out_of_time
@@ -375,8 +377,9 @@ fn Judge.reconsider(
   claim has_kept_watch(old @watch, @watch)
 
   :broken(failure) = so_far else return so_far
-  history = evidence.first_pass(name) else @watch.first_pass(name) else return so_far
+  if not evidence.has_passed(name) and not @watch.has_passed(name) { return so_far }
   if halt is some(reason) { return :unjudged(:failed(failure, reason)) }
+  history = evidence.first_pass(name) else @watch.first_pass(name) else panic("it has passed")
   explanation = @explain(name, :passed, history, helpers) catch e {
     reason: Halt = match e {
       FailedStart(start) => :failed_start(start)

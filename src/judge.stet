@@ -90,8 +90,11 @@ pub fn Judge.judge_all(take self, evidence: Evidence, names: [Text]) -> Judgment
   }
 
   // A test can pass in another's replay after it was found broken.
-  while findings.find_where(finding => is_refuted(finding, @watch)) is some(index) {
+  var settled: Size = 0
+  while findings[settled..].find_where(finding => is_refuted(finding, @watch)) is some(offset) {
     invariant findings.size == names.size
+    invariant settled <= findings.size and (settled == 0 or halt is not none)
+    invariant every done in 0..settled { not is_refuted(findings[done], @watch) }
     invariant (halt is some(:failed_start(_)))
       == (evidence.failed_start is not none or has_start_failed())
     invariant (halt is some(:out_of_time)) == has_time_run_out()
@@ -107,6 +110,9 @@ pub fn Judge.judge_all(take self, evidence: Evidence, names: [Text]) -> Judgment
       if finding.verdict is :unjudged(progress) { is_excused(evidence, finding.name, progress) }
     }
 
+    // After a halt there are no replays to refute an earlier test, so one pass does the rest.
+    index = settled + offset
+    if halt is not none { settled = index }
     edit finding = findings[index]
     finding.verdict = @reconsider(evidence, finding.name, finding.verdict, edit helpers, edit halt)
   }
@@ -375,6 +381,7 @@ fn Judge.reconsider(
   claim if succeeds { has_kept_halt(old halt, halt) }
   claim before Worker.start(_) { old halt is none and not has_halted() }
   claim has_kept_watch(old @watch, @watch)
+  claim if old halt is not none { identical(@watch, old @watch) }
 
   :broken(failure) = so_far else return so_far
   if not evidence.has_passed(name) and not @watch.has_passed(name) { return so_far }

@@ -1,7 +1,7 @@
 // Deals the tests to several workers, each of which takes the next test as soon as it's free.
 import tasks
 import ./logbook { History, Logbook, Run }
-import ./worker { FailedStart, Recipe, Worker }
+import ./worker { FailedStart, OutOfTime, Recipe, Worker }
 
 // How many workers may run at once.
 pub type Jobs = Int where it >= 1, "has to be at least 1"
@@ -67,6 +67,8 @@ pub fn deal(recipe: Recipe, names: [Text], jobs: Jobs) -> Dealing {
   // A failed start only ends the run if no worker has got ready.
   claim if fails FailedStart(_) { Worker.start never returned _ }
 
+  claim if fails OutOfTime(_) { recipe.deadline is not none }
+
   with Deck = Undealt { names } {
     seats = tasks.map_index(min(jobs, names.size), _ => fill_seat(recipe))
     prove every use_worker returned history {
@@ -119,6 +121,8 @@ fn fill_seat(recipe: Recipe) -> Seat {
   // A worker that got ready has a history.
   claim if succeeds and result.histories.is_empty() { Worker.start never returned _ }
 
+  claim if fails OutOfTime(_) { recipe.deadline is not none }
+
   var histories = List<History>()
   while not Deck.is_empty() {
     history = use_worker(recipe) catch FailedStart(failed_start) {
@@ -152,6 +156,8 @@ fn use_worker(recipe: Recipe) -> History {
   claim before Worker.run(_, _) {
     every Worker.run returned outcome { not outcome.ended_worker() }
   }
+
+  claim if fails OutOfTime(_) { recipe.deadline is not none }
 
   process = Worker.start(recipe)
   var history = History {}

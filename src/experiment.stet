@@ -1,7 +1,7 @@
 // The experiment that every verdict on a failed test rests on.
 import ./outcome { Outcome }
 import ./watch { Watch }
-import ./worker { FailedStart, Recipe, Worker }
+import ./worker { FailedStart, OutOfTime, Recipe, Worker }
 
 // Runs `predecessors` and then `victim` on a fresh worker, and returns the victim's outcome. That's
 // none if a predecessor ended the worker, which says nothing about the victim.
@@ -27,6 +27,10 @@ pub fn replay(recipe: Recipe, predecessors: [Text], victim: Str, edit watch: Wat
 
   // A worker that doesn't start gives no outcome, so it can't be taken for the victim's failure.
   claim (fails FailedStart(_)) == Worker.start failed FailedStart(_)
+
+  // Nor does a start or a run that the deadline cuts off.
+  claim (fails OutOfTime(_)) == (Worker.start failed OutOfTime(_) or Worker.run failed OutOfTime(_))
+  claim if fails OutOfTime(_) { recipe.deadline is not none }
 
   // A worker that has ended isn't given another test.
   claim before Worker.run(_, _) {

@@ -421,7 +421,7 @@ fn Judge.diagnose(
   claim before Worker.start(_) { not has_halted() }
 
   // A broken test has failed alone, and never passed.
-  claim if succeeds and result is :broken(shown) { shown == failure }
+  claim if succeeds and result is :broken(shown) { shown == failure and has_failed_alone(victim) }
   claim if succeeds and result is :broken(_) {
     replay.calls.size == old @repeats and every replay(_, earlier, name) returned outcome {
       earlier.is_empty() and name == victim and outcome is some(:failed(_))

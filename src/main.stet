@@ -94,6 +94,17 @@ fn run(options: Options) -> u8 {
     }
   }
 
+  // The dealing and the sweeps have no deadline. The judging has one exactly if it was asked for,
+  // and that's counted from when they were over.
+  claim before dealer.deal(recipe, _, _) { recipe.deadline is none }
+  claim before deadline_after(allowance) {
+    allowance == options.judge_time
+      and dealer.deal returned _
+      and (not options.hunt or hunt.sweep_both_ways returned _)
+  }
+
+  claim before Judge.judge_all(judge, _, _) { deadline_after returned judge.recipe.deadline }
+
   // Once a worker has got ready, only a cancel can keep that report from being written.
   claim Worker.start never returned _ or io.write_stdout called or fails Canceled(_)
 
@@ -128,14 +139,23 @@ fn run(options: Options) -> u8 {
     Evidence { dealt: dealing.book }
   }
 
-  // The clock starts here, so the dealing and the sweeps have no deadline.
-  deadline = options.judge_time.map(allowance => Clock.monotonic() + allowance)
+  deadline = deadline_after(options.judge_time)
   judgment = Judge { recipe: Recipe { ..recipe, deadline }, repeats: options.repeats }.judge_all(
     evidence, names,
   )
   if (dealing.failed_start else judgment.failed_start) is some(first) { complain(first) }
   io.write_stdout(report.render(judgment.findings))
   exit_code(judgment.findings)
+}
+
+fn deadline_after(allowance: JudgeTime?) -> MonotonicTime? {
+  claim if allowance is some(time) {
+    last Clock.monotonic returned now and result == now + time
+  } else {
+    result is none
+  }
+
+  allowance.map(time => Clock.monotonic() + time)
 }
 
 fn exit_code(findings: [Finding]) -> u8 {

@@ -74,7 +74,7 @@ pub type Worker {
   replies: net.Conn,
   output: net.ConnId,
   time_limit: Duration,
-  deadline: MonotonicTime?,
+  pub readonly deadline: MonotonicTime?,
 }
 
 // Starts a new process, and waits until it says that it's ready. Waiting keeps its start-up out of
@@ -83,6 +83,15 @@ pub fn Worker.start(recipe: Recipe) -> Worker {
   claim if succeeds {
     exec.start.calls.size == 1 and exec.start returned :started(_)
   }
+
+  // No process is started once the clock has reached the deadline.
+  claim before exec.start(_, _) {
+    if recipe.deadline is some(deadline) { last Clock.monotonic returned now and now < deadline }
+  }
+
+  // Only a worker that has a deadline can miss it.
+  claim if succeeds { result.deadline == recipe.deadline }
+  claim if fails OutOfTime(_) { recipe.deadline is not none }
 
   if recipe.deadline is some(deadline) and Clock.monotonic() >= deadline { fail OutOfTime {} }
   worker = spawn(recipe)
@@ -112,6 +121,8 @@ pub fn Worker.run(self, name: Str) -> Outcome {
   claim if succeeds and result is :failed(failure) and failure.cause is :reported {
     was_answered(:failed)
   }
+
+  claim if fails OutOfTime(_) { @deadline is not none }
 
   request = Request.new(codec.hex(Random.bytes(16)), name)
   @observe(() => @ask(request))

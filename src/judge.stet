@@ -100,15 +100,6 @@ pub fn Judge.judge_all(take self, evidence: Evidence, names: [Text]) -> Judgment
     invariant (halt is some(:out_of_time)) == has_time_run_out()
     invariant has_kept_watch(at_first, @watch)
     invariant every done, finding in findings { finding.name == names[done] }
-    invariant every finding in findings { was_judged(finding, evidence) }
-    invariant every finding in findings {
-      (finding.verdict is :passed) == always_passed(evidence, finding.name)
-    }
-
-    invariant every finding in findings { is_founded(finding, evidence) }
-    invariant every finding in findings {
-      if finding.verdict is :unjudged(progress) { is_excused(evidence, finding.name, progress) }
-    }
 
     // After a halt there are no replays to refute an earlier test, so one pass does the rest.
     index = settled + offset

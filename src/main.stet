@@ -15,16 +15,15 @@ import ./worker { Canceled, FailedStart, Recipe, Worker }
 
 // Deals tests to persistent workers, and finds which earlier tests make a later one fail.
 data Options {
-  tests: cli.File?,       // the tests' names, one on each line (default: standard input)
-  jobs: Jobs?,            // how many workers to deal to (default: one for each CPU)
-  timeout: Timeout = 1m,  // the time limit for each test, and for a worker to get ready
-  repeats: Repeats = 3,   // how many times each retry has to come out the same way
-  times: cli.File?,       // where to keep how long each test took (default: .spoiled-times.json)
-  hunt: Bool,             // also run the tests in order and in reverse, to find lucky passes
-  // the time limit for all the retries and replays together (default: none)
-  judge_time: JudgeTime?,
-  worker: cli.Setting,  // the program that runs the tests
-  arguments: cli.Rest,  // its arguments
+  tests: cli.File?,        // the tests' names, one on each line (default: standard input)
+  jobs: Jobs?,             // how many workers to deal to (default: one for each CPU)
+  timeout: Timeout = 1m,   // the time limit for each test, and for a worker to get ready
+  repeats: Repeats = 3,    // how many times each retry has to come out the same way
+  times: cli.File?,        // where to keep how long each test took (default: .spoiled-times.json)
+  hunt: Bool,              // also run the tests in order and in reverse, to find lucky passes
+  judge_time: JudgeTime?,  // the time limit for all retries and replays together (default: none)
+  worker: cli.Setting,     // the program that runs the tests
+  arguments: cli.Rest,     // its arguments
 }
 
 type Timeout = Duration where it > 0s, "has to be more than 0s"
@@ -139,10 +138,8 @@ fn run(options: Options) -> u8 {
     Evidence { dealt: dealing.book }
   }
 
-  deadline = deadline_after(options.judge_time)
-  judgment = Judge { recipe: Recipe { ..recipe, deadline }, repeats: options.repeats }.judge_all(
-    evidence, names,
-  )
+  limited = Recipe { ..recipe, deadline: deadline_after(options.judge_time) }
+  judgment = Judge { recipe: limited, repeats: options.repeats }.judge_all(evidence, names)
   if (dealing.failed_start else judgment.failed_start) is some(first) { complain(first) }
   io.write_stdout(report.render(judgment.findings))
   exit_code(judgment.findings)

@@ -3,7 +3,7 @@
 set -e
 . "$(dirname "$0")/helpers.sh"
 
-command -v python3 > /dev/null || { echo "the demo needs python3" > "$SKIP_FILE"; exit 0; }
+needs python3
 cp "$(dirname "$0")"/../demo/*.py .
 python3 unittest_worker.py --list > list
 for _ in first second; do

@@ -45,3 +45,8 @@ while read -r token name <&3; do
 done
 END
 }
+
+# Skips the script if a program is missing.
+needs() {
+  command -v "$1" > /dev/null || { echo "this needs $1" > "$SKIP_FILE"; exit 0; }
+}

@@ -17,6 +17,7 @@ None.
 11. Helpers are named only if the test passed after just that sequence on a fresh worker and failed every retry alone, and they really ran before it on one worker, in that order.
 12. Once the time for judging is up, I have the report within 5 seconds, however long a test or its worker would have taken.
 13. A limit on judging that isn't reached changes nothing.
+14. The demo's worker runs the very tests that it lists, and a test that's run alone passes there exactly when the standard runner passes it.
 
 ## Other rules
 - Names are trimmed, blank lines are skipped, and a name that's listed twice is one test. A list that's empty, isn't UTF-8 or has a control character in a name is refused.
@@ -53,3 +54,8 @@ None.
 - A run counts if its test had answered, died or run out of its own time by then. So a test whose last run is in gets its verdict, though its worker still has to be stopped.
 - A search that's cut off names nobody, and its test is unjudged, with its first failure. So is a test that was found broken in a hunt, has since passed in another's replay, and hasn't had its helpers sought.
 - Whichever comes first, a failed start in a sweep or the judging, or the end of the time, gives its line to all the failures that are still to be judged.
+
+## Other rules, for the demo's worker
+- `--list` prints a shared name once for each test that has it, and refuses a suite with a module that won't load. A worker still starts on such a suite, but a name that gives it nothing to run then ends it, with the loader's errors.
+- A suite of the user's own class, as from `load_tests`, is run around each of its tests.
+- A name with a line break is listed as several, and each of them runs the test.

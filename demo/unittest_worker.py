@@ -7,10 +7,70 @@ import unittest
 
 def names_in(suite):
     for test in suite:
-        if isinstance(test, unittest.TestSuite):
+        if isinstance(test, unittest.BaseTestSuite):
             yield from names_in(test)
         else:
             yield test.id()
+
+
+def as_requested(name):
+    """Returns what the runner makes of a listed name: it takes each line for one, and trims it."""
+    lines = name.encode("utf-8", "backslashreplace").split(b"\n")
+    return {line.strip().decode("utf-8") for line in lines}
+
+
+def by_name(suite):
+    """Returns what has to be run for each name in the suite, in order."""
+    found = {}
+    for test in suite:
+        if isinstance(test, unittest.BaseTestSuite):
+            for name, tests in by_name(test).items():
+                found.setdefault(name, []).extend(tests)
+        else:
+            for name in as_requested(test.id()):
+                found.setdefault(name, []).append(test)
+    if type(suite) is unittest.TestSuite:
+        return found
+
+    # Any other kind of suite may do something around its tests, so they stay inside a copy of it.
+    settings = {**vars(suite), "_tests": None}
+
+    class Part(type(suite)):
+        def __init__(self, tests):
+            vars(self).update(settings, _tests=tests)
+
+        def __iter__(self):
+            return iter(self._tests)
+
+    return {name: [Part(tests)] for name, tests in found.items()}
+
+
+class Catalog:
+    """The tests that --list finds. Importing a test's name may give another test, or none."""
+
+    def __init__(self):
+        self.folder = os.getcwd()
+        self.discover()
+        self.listed = set(self.waiting)
+
+    def discover(self):
+        loader = unittest.TestLoader()
+        self.waiting = by_name(loader.discover(self.folder))
+        self.errors = loader.errors
+
+    def take(self, name):
+        """Hands a test over for good, so that what it holds is let go once it has run."""
+        if name not in self.listed:
+            return self.load_by_hand(name)
+        if name not in self.waiting:
+            self.discover()
+        return unittest.TestSuite(self.waiting.pop(name))
+
+    def load_by_hand(self, name):
+        suite = unittest.TestLoader().loadTestsFromName(name)
+        if self.errors and suite.countTestCases() == 0:
+            sys.exit("\n".join(self.errors))  # It may be a listed test that didn't load this time.
+        return suite
 
 
 def own_copy(descriptor):
@@ -28,12 +88,16 @@ def list_tests():
     print("\n".join(names_in(suite)), file=listing, flush=True)
 
 
-def passes(name, log):
-    result = unittest.TestResult()
-    unittest.TestLoader().loadTestsFromName(name).run(result)
+def flush_output():
     for stream in sys.stdout, sys.stderr, sys.__stdout__, sys.__stderr__:
         with contextlib.suppress(Exception):  # A test may have closed or replaced it.
             stream.flush()
+
+
+def passes(suite, log):
+    result = unittest.TestResult()
+    suite.run(result)
+    flush_output()
     for _, traceback in result.errors + result.failures:
         print(traceback, end="", file=log, flush=True)
     return result.wasSuccessful()
@@ -44,10 +108,13 @@ def work():
     sys.stdout.reconfigure(line_buffering=True)  # Or a crash would lose what the test printed.
     log = own_copy(2)
     with open(3, encoding="utf-8") as requests, open(4, "w") as replies:
+        catalog = Catalog()
+        flush_output()  # What modules print as they're imported isn't the first test's.
         print("ready", file=replies, flush=True)
         for request in requests:
             token, name = request.rstrip("\n").split(" ", 1)
-            print("pass" if passes(name, log) else "fail", token, file=replies, flush=True)
+            answer = "pass" if passes(catalog.take(name), log) else "fail"
+            print(answer, token, file=replies, flush=True)
 
 
 if sys.argv[1:] == ["--list"]:

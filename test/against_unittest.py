@@ -142,6 +142,8 @@ SHAPES = {
         class Released(unittest.TestCase):
             def test_a(self): held.add(self)
             def test_b(self): note(f"{len(held)} finished tests are held")
+        class Custom(unittest.TestSuite): pass
+        def load_tests(loader, tests, pattern): return Custom(tests)
     """,
     "package/__init__.py": "",
     "package/test_inner.py": """

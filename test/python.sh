@@ -58,3 +58,44 @@ sed -i 's/^3$/2/' lib.py
 sed -i 's/(2, 3, 4)/(2, 4)/' test_b.py
 run_suite 0
 expect_line out '2 tests: 2 passed, 0 broken, 0 erratic, 0 spoiled'
+
+# A worker can be asked for the same test twice.
+printf '%s\n' 'one test_b.Even.test_even' 'two test_b.Even.test_even' > requests
+sed -i 's/(2, 4)/(2, 3)/' test_b.py
+python3 ../unittest_worker.py 3< requests 4> replies 2> /dev/null
+printf '%s\n' ready 'fail one' 'fail two' | diff - replies
+
+# A listed test whose module won't load on the worker isn't passed for having nothing to run.
+echo 'raise OSError("the port is taken")' >> test_a.py
+echo lib > list
+run_list 1
+expect_line out '    | OSError: the port is taken'
+
+# What a module does as it's imported is no test's doing.
+new_suite imported
+cat > test_a.py <<'END'
+import os, unittest
+class A(unittest.TestCase):
+    def test_quiet(self): self.assertIsNone(os.getenv("NOISY"))
+END
+cat > test_b.py <<'END'
+import os
+os.environ["NOISY"] = "yes"
+print("loading", end="")
+END
+run_suite 1 2> /dev/null
+expect_line out 'broken test_a.A.test_quiet'
+expect_line out '    | Traceback (most recent call last):'
+
+# A name with a line break takes two lines of the list, and either runs the test.
+new_suite two_lines
+cat > test_a.py <<'END'
+import unittest
+class A(unittest.TestCase): pass
+setattr(A, "test_sound\nname", lambda self: None)
+setattr(A, "test_wrong\nos", lambda self: self.fail())
+END
+run_suite 1
+expect_line out 'passed name'
+expect_line out 'broken os'
+expect_line out '4 tests: 2 passed, 2 broken, 0 erratic, 0 spoiled'

@@ -191,6 +191,18 @@ class WhatRuns(unittest.TestCase):
                     expected, got = suite.standard(name), suite.spoiled(name)
                     self.assertEqual((got.code, got.notes), (expected.code, expected.notes))
 
+    def test_a_test_can_import_just_what_it_can_under_the_standard_runner(self):
+        files = {"test_a.py": """
+            import sys, unittest
+            from probe import note
+            class A(unittest.TestCase):
+                def test(self): note(sys.path)
+        """}
+        for options, variables in ([], {}), (["-I"], {}), ([], {"PYTHONPATH": "lib:."}):
+            with self.subTest(options=options, variables=variables):
+                suite = Suite(files, options, **variables)
+                self.assertEqual(suite.spoiled().notes, suite.standard().notes)
+
 
 if __name__ == "__main__":
     unittest.main()

@@ -104,7 +104,6 @@ def passes(suite, log):
 
 
 def work():
-    sys.path.insert(0, os.getcwd())
     sys.stdout.reconfigure(line_buffering=True)  # Or a crash would lose what the test printed.
     log = own_copy(2)
     with open(3, encoding="utf-8") as requests, open(4, "w") as replies:
@@ -116,6 +115,10 @@ def work():
             answer = "pass" if passes(catalog.take(name), log) else "fail"
             print(answer, token, file=replies, flush=True)
 
+
+# As with `python3 -m`, modules come from the current folder and not from this file's.
+if sys.path[0] == os.path.dirname(os.path.realpath(__file__)):
+    sys.path[0] = os.getcwd()
 
 if sys.argv[1:] == ["--list"]:
     list_tests()

@@ -99,3 +99,28 @@ run_suite 1
 expect_line out 'passed name'
 expect_line out 'broken os'
 expect_line out '4 tests: 2 passed, 2 broken, 0 erratic, 0 spoiled'
+
+# Deprecation warnings are seen, and a test that leaves them as errors is a culprit.
+new_suite warned
+cat > test_a.py <<'END'
+import unittest, warnings
+def old(): warnings.warn("use new", DeprecationWarning)
+class A(unittest.TestCase):
+    def test_1_quiet(self):
+        with warnings.catch_warnings(record=True) as seen: old()
+        self.assertEqual(seen, [])
+    def test_2_warns(self):
+        with warnings.catch_warnings(record=True) as seen: old()
+        self.assertEqual(len(seen), 1)
+    def test_3_strict(self): warnings.simplefilter("error")
+    def test_4_old(self): old()
+END
+run_suite 1
+grep -E '^([a-z]|    by )' out > verdicts
+diff - verdicts <<'END'
+passed test_a.A.test_2_warns
+passed test_a.A.test_3_strict
+broken test_a.A.test_1_quiet
+spoiled test_a.A.test_4_old
+    by test_a.A.test_3_strict
+END

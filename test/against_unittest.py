@@ -4,6 +4,7 @@ The standard runner says what's right. A suite calls `note(label)` to record wha
 the call fails if the variable FAIL holds that label.
 """
 import collections
+import itertools
 import os
 import pathlib
 import subprocess
@@ -202,6 +203,42 @@ class WhatRuns(unittest.TestCase):
             with self.subTest(options=options, variables=variables):
                 suite = Suite(files, options, **variables)
                 self.assertEqual(suite.spoiled().notes, suite.standard().notes)
+
+
+# Notes what becomes of each kind of warning, as the module is imported and in its test.
+WARNED = """
+    import unittest, warnings
+    from probe import note
+    def look(when):
+        for kind in [DeprecationWarning, PendingDeprecationWarning, ImportWarning, ResourceWarning,
+                     BytesWarning, FutureWarning, UserWarning]:
+            with warnings.catch_warnings(record=True) as seen:
+                try:
+                    for _ in range(2):
+                        warnings.warn("Please use assertEqual instead.", kind)
+                        warnings.warn("Please use assertEqual instead.", kind)
+                        warnings.warn("use new", kind)
+                except kind:
+                    seen = "raised"
+            note((when, kind, seen if seen == "raised" else len(seen)))
+    look("at import")
+    {deed}
+    class A(unittest.TestCase):
+        def test(self): look("in the test")
+"""
+
+
+class Warnings(unittest.TestCase):
+    def test_a_test_sees_the_warnings_that_it_does_under_the_standard_runner(self):
+        flags = "", "-Wignore", "-Werror", "-Walways", "-Wd", "-Wignore::UserWarning", "-Xdev", "-b"
+        settings = [(flag.split(), {}) for flag in flags] + [([], {"PYTHONWARNINGS": "error"})]
+        deeds = "", "warnings.simplefilter('error')"
+        modules = ("test_a.py", []), ("checks.py", ["checks"])  # The second isn't discovered.
+        for (options, variables), deed, (file, names) in itertools.product(settings, deeds, modules):
+            with self.subTest(options=options, variables=variables, deed=deed, file=file):
+                suite = Suite({file: WARNED.format(deed=deed)}, options, **variables)
+                expected, got = suite.standard(*names), suite.spoiled(*names)
+                self.assertEqual((got.code, got.notes), (0, expected.notes))
 
 
 if __name__ == "__main__":

@@ -1,8 +1,10 @@
 """A worker for Python's unittest. With --list, it prints the tests in the current folder instead."""
 import contextlib
+import io
 import os
 import sys
 import unittest
+import warnings
 
 
 def names_in(suite):
@@ -50,6 +52,7 @@ class Catalog:
 
     def __init__(self):
         self.folder = os.getcwd()
+        self.first_filters = list(warnings.filters)
         self.discover()
         self.listed = set(self.waiting)
 
@@ -67,7 +70,13 @@ class Catalog:
         return unittest.TestSuite(self.waiting.pop(name))
 
     def load_by_hand(self, name):
-        suite = unittest.TestLoader().loadTestsFromName(name)
+        if sys.warnoptions:
+            suite = unittest.TestLoader().loadTestsFromName(name)
+        else:
+            # The standard runner imports first, and then overrides any filters that were added.
+            with warnings.catch_warnings():
+                warnings.filters[:] = self.first_filters
+                suite = unittest.TestLoader().loadTestsFromName(name)
         if self.errors and suite.countTestCases() == 0:
             sys.exit("\n".join(self.errors))  # It may be a listed test that didn't load this time.
         return suite
@@ -103,17 +112,25 @@ def passes(suite, log):
     return result.wasSuccessful()
 
 
+def serve(catalog, requests, replies, log):
+    flush_output()  # What modules print as they're imported isn't the first test's.
+    print("ready", file=replies, flush=True)
+    for request in requests:
+        token, name = request.rstrip("\n").split(" ", 1)
+        answer = "pass" if passes(catalog.take(name), log) else "fail"
+        print(answer, token, file=replies, flush=True)
+
+
 def work():
     sys.stdout.reconfigure(line_buffering=True)  # Or a crash would lose what the test printed.
     log = own_copy(2)
-    with open(3, encoding="utf-8") as requests, open(4, "w") as replies:
+
+    # This sets the warning filters as `python3 -m unittest` does. All the tests are one run of it,
+    # so a change that one of them makes is left for the next.
+    runner = unittest.TextTestRunner(io.StringIO(), warnings=None if sys.warnoptions else "default")
+    with open(3, encoding="utf-8") as requests, open(4, "w", encoding="utf-8") as replies:
         catalog = Catalog()
-        flush_output()  # What modules print as they're imported isn't the first test's.
-        print("ready", file=replies, flush=True)
-        for request in requests:
-            token, name = request.rstrip("\n").split(" ", 1)
-            answer = "pass" if passes(catalog.take(name), log) else "fail"
-            print(answer, token, file=replies, flush=True)
+        runner.run(lambda _: serve(catalog, requests, replies, log))
 
 
 # As with `python3 -m`, modules come from the current folder and not from this file's.

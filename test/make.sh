@@ -52,3 +52,43 @@ spoiled [ -z "$x" ]
 
 3 tests: 2 passed, 0 broken, 0 erratic, 1 spoiled
 END
+unset HUNT
+
+# Whatever else make is told, a worker can't tell that the build is parallel: it gets the same
+# variables and descriptors as in one that isn't. And there, it gets just the recipe's variables.
+cat > Makefile <<'END'
+SPOILED = env > recipe; "$$PROGRAM" -t list sh worker.sh > report
+check: ; @$(SPOILED)
+check_plus: ; +@$(SPOILED)
+check_nested: ; @$(MAKE) check
+END
+echo 'env > seen; ls /proc/$$/fd > descriptors' > list
+
+# Sorts variables, apart from those that Stet keeps for itself.
+variables() { grep -av '^STET_' "$1" | LC_ALL=C sort; }
+
+expect_as_serial() {
+  for target in check check_plus check_nested; do
+    expect_exit 0 make "$@" $target
+    variables recipe > expected
+    variables seen | diff -a expected -
+    mv descriptors expected_descriptors
+    for jobs in -j2 -j --jobs=16; do
+      rm seen
+      expect_exit 0 make $jobs "$@" $target
+      variables seen | diff -a expected -
+      diff expected_descriptors descriptors
+    done
+  done
+}
+
+expect_as_serial
+expect_as_serial -iks
+expect_as_serial -l 900 -Otarget --no-print-directory
+expect_as_serial -I 'a -j3' -I 'b\' --eval 'X = a --jobserver-auth=3,4'
+expect_as_serial -k 'X=a  -j3 --jobserver-auth=3,4 \ $$b' 'Y=ends\' 'Z=-- '
+expect_as_serial "X=$(printf 'a\tb\n-j2 \303\251 \377')"
+
+# With no build around the runner, the jobs that the user asks for still reach a test's own.
+echo '[ "$MAKEFLAGS" = -j8 ] && [ -z "${MFLAGS+set}" ]' > list
+expect_exit 0 env MAKEFLAGS=-j8 "$PROGRAM" -t list sh worker.sh

@@ -18,6 +18,7 @@ None.
 12. Once the time for judging is up, I have the report within 5 seconds, however long a test or its worker would have taken.
 13. A limit on judging that isn't reached changes nothing.
 14. The demo's worker runs the very tests that it lists, and a test that's run alone passes there exactly when the standard runner passes it.
+15. Starting the program from a parallel build changes no verdict.
 
 ## Other rules
 - Names are trimmed, blank lines are skipped, and a name that's listed twice is one test. A list that's empty, isn't UTF-8 or has a control character in a name is refused.
@@ -27,6 +28,7 @@ None.
 - A worker takes its first test only when it's ready, so one that's slow to start may get none. The dealing still waits for it to get ready or fail.
 - Failures are alike if they end in the same way: the answer `fail`, the same exit code, the same signal, or running out of time. What's printed isn't compared.
 - A fresh worker is a new process, in the same folder and with the same variables.
+- The runner takes it that make started it if `MAKELEVEL` is set, or the flags name a jobserver. Otherwise a `-j` in `MAKEFLAGS` is the user's own, and workers get it.
 - Failed tests are judged one at a time, in the order of the list.
 - Once a victim has passed its retries alone, the tests of its history that are already blamed for another are replayed first, in the order they ran. If that reproduces its failure, that sequence is shortened and confirmed. If it doesn't, or stops doing so as it's confirmed, the whole history is searched.
 - One culprit followed by 400 victims takes at most 10,000 runs of a test, at the default `--repeats`.

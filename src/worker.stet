@@ -5,6 +5,7 @@ import net
 import system
 import tasks
 import ./outcome { Cause, Failure, Outcome }
+import ./outer_build
 import ./protocol { Answer, Request }
 
 // How much is kept from the end of what a test prints.
@@ -155,6 +156,7 @@ fn spawn(recipe: Recipe) -> Worker {
     output: :pipe,
     error: :same_as_output,
     extra_fds: [child_requests.id(), child_replies.id()],
+    env: outer_build.worker_variables(),
     // A process that a test leaves behind ends with its worker, so it can't spoil a fresh one.
     group: :tree(0s),
     // That's routine here. With the default, `:at_once`, the runtime warns of it on standard error.

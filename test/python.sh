@@ -124,3 +124,20 @@ broken test_a.A.test_1_quiet
 spoiled test_a.A.test_4_old
     by test_a.A.test_3_strict
 END
+
+# A test that leaves printing mocked doesn't silence the worker.
+new_suite mocked
+cat > test_a.py <<'END'
+import unittest
+from unittest import mock
+class A(unittest.TestCase):
+    def test_a(self): mock.patch("builtins.print").start()
+    def test_b(self): pass
+    def test_c(self): self.fail("the reason")
+END
+run_suite 1
+expect_line out 'passed test_a.A.test_a'
+expect_line out 'passed test_a.A.test_b'
+expect_line out 'broken test_a.A.test_c'
+expect_line out '    The worker reported a failure.'
+expect_line out '    | AssertionError: the reason'

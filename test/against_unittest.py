@@ -3,6 +3,7 @@
 The standard runner says what's right. A suite calls `note(label)` to record what it ran or saw, and
 the call fails if the variable FAIL holds that label.
 """
+import builtins
 import collections
 import itertools
 import os
@@ -24,7 +25,7 @@ PROBE = """
         assert environ.get("FAIL") != label, f"<{label}> failed"
 """
 
-Run = collections.namedtuple("Run", "code output notes")
+Run = collections.namedtuple("Run", "code output errors notes")
 
 
 class Suite:
@@ -44,8 +45,8 @@ class Suite:
         notes.write_text("")
         done = subprocess.run(
             command, cwd=self.folder, env=self.variables, input=input, encoding="utf-8",
-            stdout=subprocess.PIPE, stderr=subprocess.DEVNULL, timeout=120)
-        return Run(done.returncode, done.stdout, notes.read_text().splitlines())
+            capture_output=True, timeout=120)
+        return Run(done.returncode, done.stdout, done.stderr, notes.read_text().splitlines())
 
     def standard(self, *names):
         return self.run([*self.python, "-m", "unittest", *names])
@@ -239,6 +240,50 @@ class Warnings(unittest.TestCase):
                 suite = Suite({file: WARNED.format(deed=deed)}, options, **variables)
                 expected, got = suite.standard(*names), suite.spoiled(*names)
                 self.assertEqual((got.code, got.notes), (0, expected.notes))
+
+
+# It replaces a name, or each function of a module, and never puts it back.
+MOCKED = """
+    import importlib, types, unittest
+    def leak():
+        module, name = importlib.import_module({module!r}), {name!r}
+        kinds = types.FunctionType, types.BuiltinFunctionType
+        names = [name] if name else [n for n, f in vars(module).items() if isinstance(f, kinds)]
+        vars(module).update(dict.fromkeys(names, lambda *args, **kwargs: 0))
+    class A(unittest.TestCase):
+        def test(self): leak()
+    class B(unittest.TestCase):
+        def test(self): pass
+    class C(unittest.TestCase):
+        def test(self): self.fail("the reason")
+"""
+
+
+class Mocks(unittest.TestCase):
+    def check(self, suite, *names):
+        report = suite.spoiled(*names).output
+        expected = ("passed test_a.A.test\npassed test_a.B.test\n\nbroken test_a.C.test\n"
+                    "    It fails alone too.\n    The worker reported a failure.\n")
+        is_right = report.startswith(expected) and "| AssertionError: the reason\n" in report
+
+        # Some mocks, such as one of len, are too much for unittest itself.
+        self.assertTrue(is_right or "\nFAILED (failures=1)\n" not in suite.standard().errors, report)
+
+    def test_a_mock_that_a_test_leaves_changes_no_verdict(self):
+        targets = [("builtins", name) for name in dir(builtins) if name.islower() and name[0] != "_"]
+        targets += [(module, "") for module in ("os", "sys", "io", "time", "warnings", "select")]
+        targets += [("contextlib", "suppress"), ("sys", "stdout"), ("sys", "stderr")]
+        targets += [("unittest", name) for name in ("TestResult", "TestSuite", "TestLoader")]
+        for module, name in targets:
+            with self.subTest(module=module, name=name):
+                suite = Suite({"test_a.py": MOCKED.format(module=module, name=name)})
+                self.check(suite, "test_a.A.test", "test_a.B.test", "test_a.C.test")
+
+    def test_nor_does_one_that_an_import_leaves(self):
+        for name in "print", "open", "input":
+            with self.subTest(name):
+                text = MOCKED.format(module="builtins", name=name) + "    leak()"
+                self.check(Suite({"test_a.py": text}))
 
 
 if __name__ == "__main__":

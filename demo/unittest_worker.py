@@ -1,15 +1,18 @@
-"""A worker for Python's unittest. With --list, it prints the tests in the current folder instead."""
-import contextlib
+"""A worker for Python's unittest. With --list, it prints the tests in the current folder instead.
+
+A test may leave anything mocked, even print. So once tests are running, the worker keeps to objects
+that it already holds, and to names that it has imported for itself.
+"""
 import io
 import os
 import sys
-import unittest
 import warnings
+from unittest import BaseTestSuite, TestLoader, TestResult, TestSuite, TextTestRunner
 
 
 def names_in(suite):
     for test in suite:
-        if isinstance(test, unittest.BaseTestSuite):
+        if isinstance(test, BaseTestSuite):
             yield from names_in(test)
         else:
             yield test.id()
@@ -25,13 +28,13 @@ def by_name(suite):
     """Returns what has to be run for each name in the suite, in order."""
     found = {}
     for test in suite:
-        if isinstance(test, unittest.BaseTestSuite):
+        if isinstance(test, BaseTestSuite):
             for name, tests in by_name(test).items():
                 found.setdefault(name, []).extend(tests)
         else:
             for name in as_requested(test.id()):
                 found.setdefault(name, []).append(test)
-    if type(suite) is unittest.TestSuite:
+    if type(suite) is TestSuite:
         return found
 
     # Any other kind of suite may do something around its tests, so they stay inside a copy of it.
@@ -57,8 +60,9 @@ class Catalog:
         self.listed = set(self.waiting)
 
     def discover(self):
-        loader = unittest.TestLoader()
-        self.waiting = by_name(loader.discover(self.folder))
+        loader = TestLoader()
+        found = by_name(loader.discover(self.folder))
+        self.waiting = {name: TestSuite(tests) for name, tests in found.items()}
         self.errors = loader.errors
 
     def take(self, name):
@@ -67,18 +71,19 @@ class Catalog:
             return self.load_by_hand(name)
         if name not in self.waiting:
             self.discover()
-        return unittest.TestSuite(self.waiting.pop(name))
+        return self.waiting.pop(name)
 
     def load_by_hand(self, name):
         if sys.warnoptions:
-            suite = unittest.TestLoader().loadTestsFromName(name)
+            suite = TestLoader().loadTestsFromName(name)
         else:
             # The standard runner imports first, and then overrides any filters that were added.
             with warnings.catch_warnings():
                 warnings.filters[:] = self.first_filters
-                suite = unittest.TestLoader().loadTestsFromName(name)
+                suite = TestLoader().loadTestsFromName(name)
         if self.errors and suite.countTestCases() == 0:
-            sys.exit("\n".join(self.errors))  # It may be a listed test that didn't load this time.
+            # It may be a listed test that didn't load this time.
+            raise SystemExit("\n".join(self.errors))
         return suite
 
 
@@ -87,38 +92,45 @@ def own_copy(descriptor):
     return open(os.dup(descriptor), "w", encoding="utf-8", errors="backslashreplace")
 
 
+def send(stream, text):
+    stream.write(text)
+    stream.flush()
+
+
 def list_tests():
     listing = own_copy(1)
     os.dup2(2, 1)  # What modules print as they're imported isn't part of the list.
-    loader = unittest.TestLoader()
+    loader = TestLoader()
     suite = loader.discover(".")
     if loader.errors:
-        sys.exit("\n".join(loader.errors))
-    print("\n".join(names_in(suite)), file=listing, flush=True)
+        raise SystemExit("\n".join(loader.errors))
+    send(listing, "\n".join(names_in(suite)) + "\n")
 
 
 def flush_output():
     for stream in sys.stdout, sys.stderr, sys.__stdout__, sys.__stderr__:
-        with contextlib.suppress(Exception):  # A test may have closed or replaced it.
+        try:
             stream.flush()
+        except Exception:
+            pass  # A test may have closed or replaced it.
 
 
 def passes(suite, log):
-    result = unittest.TestResult()
+    result = TestResult()
     suite.run(result)
     flush_output()
     for _, traceback in result.errors + result.failures:
-        print(traceback, end="", file=log, flush=True)
+        send(log, traceback)
     return result.wasSuccessful()
 
 
 def serve(catalog, requests, replies, log):
     flush_output()  # What modules print as they're imported isn't the first test's.
-    print("ready", file=replies, flush=True)
+    send(replies, "ready\n")
     for request in requests:
         token, name = request.rstrip("\n").split(" ", 1)
         answer = "pass" if passes(catalog.take(name), log) else "fail"
-        print(answer, token, file=replies, flush=True)
+        send(replies, f"{answer} {token}\n")
 
 
 def work():
@@ -127,7 +139,7 @@ def work():
 
     # This sets the warning filters as `python3 -m unittest` does. All the tests are one run of it,
     # so a change that one of them makes is left for the next.
-    runner = unittest.TextTestRunner(io.StringIO(), warnings=None if sys.warnoptions else "default")
+    runner = TextTestRunner(io.StringIO(), warnings=None if sys.warnoptions else "default")
     with open(3, encoding="utf-8") as requests, open(4, "w", encoding="utf-8") as replies:
         catalog = Catalog()
         runner.run(lambda _: serve(catalog, requests, replies, log))

@@ -141,3 +141,18 @@ expect_line out 'passed test_a.A.test_b'
 expect_line out 'broken test_a.A.test_c'
 expect_line out '    The worker reported a failure.'
 expect_line out '    | AssertionError: the reason'
+
+# A test can start new Pythons, which import the worker again.
+new_suite spawned
+cat > test_a.py <<'END'
+import multiprocessing, unittest
+def double(n): return 2 * n
+class A(unittest.TestCase):
+    def check(self, way):
+        with multiprocessing.get_context(way).Pool(1) as pool:
+            self.assertEqual(pool.map(double, [4]), [8])
+    def test_spawn(self): self.check("spawn")
+    def test_forkserver(self): self.check("forkserver")
+END
+run_suite 0
+expect_line out '2 tests: 2 passed, 0 broken, 0 erratic, 0 spoiled'

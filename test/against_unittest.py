@@ -286,5 +286,44 @@ class Mocks(unittest.TestCase):
                 self.check(Suite({"test_a.py": text}))
 
 
+# Each way to start a process, as the body of a test.
+STARTS = [
+    *(f"""
+        child = multiprocessing.get_context({way!r}).Process(target=note, args=["child"])
+        child.start()
+        child.join()
+    """ for way in ("fork", "spawn", "forkserver")),
+    """
+        with concurrent.futures.ProcessPoolExecutor(1, multiprocessing.get_context("spawn")) as pool:
+            pool.submit(note, "child").result()
+    """,
+    """
+        subprocess.run([sys.executable, "-c", "import probe; probe.note('child')"], check=True)
+    """,
+    *(f"""
+        if (pid := os.fork()) == 0: {ending}
+        note(f"the child ended with {{os.waitpid(pid, 0)[1]}}")
+    """ for ending in ("os._exit(0)", "return", "sys.exit()", "self.fail()")),
+]
+
+STARTER = """
+import concurrent.futures, multiprocessing, os, subprocess, sys, unittest
+from probe import note
+class A(unittest.TestCase):
+    def test(self):{start}    note("parent")
+"""
+
+
+class Processes(unittest.TestCase):
+    def test_a_test_that_starts_a_process_gets_the_standard_runners_verdict(self):
+        for start, failing in itertools.product(STARTS, ["", "parent"]):
+            with self.subTest(start, failing=failing):
+                suite = Suite({"test_a.py": STARTER.format(start=start)}, FAIL=failing)
+                expected, got = suite.standard(), suite.spoiled("test_a.A.test")
+                self.assertEqual(expected.notes[-1], "parent")
+                runs = 2 if failing else 1  # A failure is retried.
+                self.assertEqual((got.code, got.notes), (expected.code, expected.notes * runs))
+
+
 if __name__ == "__main__":
     unittest.main()

@@ -61,3 +61,4 @@ None.
 - `--list` prints a shared name once for each test that has it, and refuses a suite with a module that won't load. A worker still starts on such a suite, but a name that gives it nothing to run then ends it, with the loader's errors.
 - A suite of the user's own class, as from `load_tests`, is run around each of its tests.
 - A name with a line break is listed as several, and each of them runs the test.
+- A process that a test forks never answers. If it comes back from the test, it exits, with 0 if the test passed in it and otherwise with 1.

@@ -7,6 +7,7 @@ import io
 import os
 import sys
 import warnings
+from os import getpid
 from unittest import BaseTestSuite, TestLoader, TestResult, TestSuite, TextTestRunner
 
 
@@ -125,12 +126,15 @@ def passes(suite, log):
 
 
 def serve(catalog, requests, replies, log):
+    pid = getpid()
     flush_output()  # What modules print as they're imported isn't the first test's.
     send(replies, "ready\n")
     for request in requests:
         token, name = request.rstrip("\n").split(" ", 1)
-        answer = "pass" if passes(catalog.take(name), log) else "fail"
-        send(replies, f"{answer} {token}\n")
+        passed = passes(catalog.take(name), log)
+        if getpid() != pid:
+            raise SystemExit(0 if passed else 1)  # The test forked, and this is its child.
+        send(replies, f"pass {token}\n" if passed else f"fail {token}\n")
 
 
 def work():
@@ -145,11 +149,17 @@ def work():
         runner.run(lambda _: serve(catalog, requests, replies, log))
 
 
-# As with `python3 -m`, modules come from the current folder and not from this file's.
-if sys.path[0] == os.path.dirname(os.path.realpath(__file__)):
-    sys.path[0] = os.getcwd()
+def main():
+    # As with `python3 -m`, modules come from the current folder and not from this file's.
+    if sys.path[0] == os.path.dirname(os.path.realpath(__file__)):
+        sys.path[0] = os.getcwd()
 
-if sys.argv[1:] == ["--list"]:
-    list_tests()
-else:
-    work()
+    if sys.argv[1:] == ["--list"]:
+        list_tests()
+    else:
+        work()
+
+
+# A process that a test starts with multiprocessing imports this file too.
+if __name__ == "__main__":
+    main()

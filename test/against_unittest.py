@@ -324,6 +324,18 @@ class Processes(unittest.TestCase):
                 runs = 2 if failing else 1  # A failure is retried.
                 self.assertEqual((got.code, got.notes), (expected.code, expected.notes * runs))
 
+    def test_a_test_and_its_children_have_the_low_descriptors_to_themselves(self):
+        suite = Suite({"test_a.py": """
+            import os, unittest
+            from probe import note
+            class A(unittest.TestCase):
+                def test(self):
+                    note(os.system("ls /proc/self/fd >> notes"))
+                    for number in range(3, 10): os.dup2(0, number)
+        """})
+        expected, got = suite.standard(), suite.spoiled()
+        self.assertEqual((got.code, got.notes), (0, expected.notes))
+
 
 if __name__ == "__main__":
     unittest.main()

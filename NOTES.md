@@ -62,3 +62,4 @@ None.
 - A suite of the user's own class, as from `load_tests`, is run around each of its tests.
 - A name with a line break is listed as several, and each of them runs the test.
 - A process that a test forks never answers. If it comes back from the test, it exits, with 0 if the test passed in it and otherwise with 1.
+- It moves the protocol's pipes to descriptors from 100 up, and the programs that its tests run don't inherit them.

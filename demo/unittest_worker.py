@@ -3,6 +3,7 @@
 A test may leave anything mocked, even print. So once tests are running, the worker keeps to objects
 that it already holds, and to names that it has imported for itself.
 """
+import fcntl
 import io
 import os
 import sys
@@ -88,9 +89,10 @@ class Catalog:
         return suite
 
 
-def own_copy(descriptor):
-    """Returns a stream that still works whatever tests do to theirs."""
-    return open(os.dup(descriptor), "w", encoding="utf-8", errors="backslashreplace")
+def own_copy(descriptor, mode="w"):
+    """Returns a stream that still works whatever tests do to theirs, or to low descriptors."""
+    high = fcntl.fcntl(descriptor, fcntl.F_DUPFD_CLOEXEC, 100)
+    return open(high, mode, encoding="utf-8", errors="backslashreplace")
 
 
 def send(stream, text):
@@ -139,12 +141,14 @@ def serve(catalog, requests, replies, log):
 
 def work():
     sys.stdout.reconfigure(line_buffering=True)  # Or a crash would lose what the test printed.
-    log = own_copy(2)
+    log, requests, replies = own_copy(2), own_copy(3, "r"), own_copy(4)
+    os.close(3)
+    os.close(4)
 
     # This sets the warning filters as `python3 -m unittest` does. All the tests are one run of it,
     # so a change that one of them makes is left for the next.
     runner = TextTestRunner(io.StringIO(), warnings=None if sys.warnoptions else "default")
-    with open(3, encoding="utf-8") as requests, open(4, "w", encoding="utf-8") as replies:
+    with requests, replies:
         catalog = Catalog()
         runner.run(lambda _: serve(catalog, requests, replies, log))
 

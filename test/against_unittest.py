@@ -33,7 +33,7 @@ class Suite:
 
     def __init__(self, files, options=(), **variables):
         self.folder = pathlib.Path(tempfile.mkdtemp(dir="."))
-        self.python = [sys.executable, "-B", *options]
+        self.python = [sys.executable, "-B", "-S", *options]  # It starts sooner without site.
         inherited = {k: v for k, v in os.environ.items() if not k.startswith("PYTHON")}
         self.variables = {**inherited, **variables}
         for name, text in {"probe.py": PROBE, **files}.items():
@@ -235,7 +235,8 @@ class Warnings(unittest.TestCase):
         settings = [(flag.split(), {}) for flag in flags] + [([], {"PYTHONWARNINGS": "error"})]
         deeds = "", "warnings.simplefilter('error')"
         modules = ("test_a.py", []), ("checks.py", ["checks"])  # The second isn't discovered.
-        for (options, variables), deed, (file, names) in itertools.product(settings, deeds, modules):
+        cases = itertools.product(settings, deeds, modules)
+        for (options, variables), deed, (file, names) in cases:
             with self.subTest(options=options, variables=variables, deed=deed, file=file):
                 suite = Suite({file: WARNED.format(deed=deed)}, options, **variables)
                 expected, got = suite.standard(*names), suite.spoiled(*names)
@@ -267,10 +268,11 @@ class Mocks(unittest.TestCase):
         is_right = report.startswith(expected) and "| AssertionError: the reason\n" in report
 
         # Some mocks, such as one of len, are too much for unittest itself.
-        self.assertTrue(is_right or "\nFAILED (failures=1)\n" not in suite.standard().errors, report)
+        if not is_right:
+            self.assertNotIn("\nFAILED (failures=1)\n", suite.standard().errors, report)
 
     def test_a_mock_that_a_test_leaves_changes_no_verdict(self):
-        targets = [("builtins", name) for name in dir(builtins) if name.islower() and name[0] != "_"]
+        targets = [("builtins", name) for name in dir(builtins) if "a" <= name[0] <= "z"]
         targets += [(module, "") for module in ("os", "sys", "io", "time", "warnings", "select")]
         targets += [("contextlib", "suppress"), ("sys", "stdout"), ("sys", "stderr")]
         targets += [("unittest", name) for name in ("TestResult", "TestSuite", "TestLoader")]
@@ -294,7 +296,8 @@ STARTS = [
         child.join()
     """ for way in ("fork", "spawn", "forkserver")),
     """
-        with concurrent.futures.ProcessPoolExecutor(1, multiprocessing.get_context("spawn")) as pool:
+        context = multiprocessing.get_context("spawn")
+        with concurrent.futures.ProcessPoolExecutor(1, context) as pool:
             pool.submit(note, "child").result()
     """,
     """

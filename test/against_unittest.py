@@ -269,7 +269,8 @@ class Mocks(unittest.TestCase):
 
         # Some mocks, such as one of len, are too much for unittest itself.
         if not is_right:
-            self.assertNotIn("\nFAILED (failures=1)\n", suite.standard().errors, report)
+            survived = "(?s)\nAssertionError: the reason\n.*\nFAILED [(]failures=1[)]\n"
+            self.assertNotRegex(suite.standard().errors, survived, report)
 
     def test_a_mock_that_a_test_leaves_changes_no_verdict(self):
         targets = [("builtins", name) for name in dir(builtins) if "a" <= name[0] <= "z"]

@@ -1,7 +1,8 @@
 # Notes
 
 ## Open questions
-None.
+1. Should rule 14 hold for a test that needs the terminal? When the runner is started from one, a test that runs `bash -ic true` is suspended and called broken, though the standard runner passes it. Several workers can't all have the terminal, and no ticket has said what they should get, so README.md gives it as a limit.
+2. Does rule 14 cover a test that crashes Python as it exits? The standard runner prints `OK` and then dies. I take that as a pass, since the reviews' point on a worker that crashes after its last test was to stay as it is.
 
 ## Rules that must always hold
 1. Every test that I list gets exactly one final verdict.
@@ -58,6 +59,7 @@ None.
 - Whichever comes first, a failed start in a sweep or the judging, or the end of the time, gives its line to all the failures that are still to be judged.
 
 ## Other rules, for the demo's worker
+- A name that's given by hand is loaded as `python3 -m unittest NAME` loads it, so a class's name doesn't take in the tests that `load_tests` makes of it.
 - `--list` prints a shared name once for each test that has it, and refuses a suite with a module that won't load. A worker still starts on such a suite, but a name that gives it nothing to run then ends it, with the loader's errors.
 - A suite of the user's own class, as from `load_tests`, is run around each of its tests.
 - A name with a line break is listed as several, and each of them runs the test.

@@ -1,7 +1,7 @@
 """A worker for Python's unittest. With --list, it prints the tests in the current folder instead.
 
-A test may leave anything mocked, even print. So once tests are running, the worker keeps to objects
-that it already holds, and to names that it has imported for itself.
+A test may leave anything mocked, even print. So to run a listed test and answer, the worker keeps
+to objects that it already holds, and to names that it has imported for itself.
 """
 import fcntl
 import io

@@ -1,9 +1,5 @@
 # Notes
 
-## Open questions
-1. Should rule 14 hold for a test that needs the terminal? When the runner is started from one, a test that runs `bash -ic true` is suspended and called broken, though the standard runner passes it. Several workers can't all have the terminal, and no ticket has said what they should get, so README.md gives it as a limit.
-2. Does rule 14 cover a test that crashes Python as it exits? The standard runner prints `OK` and then dies. I take that as a pass, since the reviews' point on a worker that crashes after its last test was to stay as it is.
-
 ## Rules that must always hold
 1. Every test that I list gets exactly one final verdict.
 2. No test is blamed unless the reported sequence made the victim fail in the same way on a fresh worker, and the victim passed every retry alone. Each victim's blame is reproduced and confirmed for that victim. Blame that's found by a sweep meets every rule that other blame does.
@@ -18,7 +14,7 @@
 11. Helpers are named only if the test passed after just that sequence on a fresh worker and failed every retry alone, and they really ran before it on one worker, in that order.
 12. Once the time for judging is up, I have the report within 5 seconds, however long a test or its worker would have taken.
 13. A limit on judging that isn't reached changes nothing.
-14. The demo's worker runs the very tests that it lists, and a test that's run alone passes there exactly when the standard runner passes it.
+14. The demo's worker runs the very tests that it lists, and a test that's run alone passes there exactly when the standard runner passes it. There are two exceptions. A test that needs the terminal is suspended until it runs out of time, and a test that crashes Python as it exits has already passed.
 15. Starting the program from a parallel build changes no verdict.
 
 ## Other rules

@@ -17,7 +17,7 @@ END
   seq -f 'b=1; [ -n "$x" ] # %g' 10000
   echo victim
 } > list
-expect_exit 2 "$PROGRAM" --hunt -j 1 --repeats 1 --timeout 1h --judge-time 150s sh worker.sh < list
+run_list 2 --hunt -j 1 --repeats 1 --timeout 1h --judge-time 150s sh worker.sh
 late=$((($(date +%s%N) - $(cat stopped)) / 1000000))
 echo "the report came $late ms after the time was up"
 [ "$late" -lt 5000 ]

@@ -37,7 +37,7 @@ class Noisy(unittest.TestCase):
     def test_rewraps(self): sys.stdout = io.TextIOWrapper(sys.stdout.detach(), encoding="utf-8")
 END
 python3 ../unittest_worker.py --list > list 2> /dev/null
-expect_exit 0 "$PROGRAM" -j 1 python3 ../unittest_worker.py < list
+run_list 0 -j 1 python3 ../unittest_worker.py
 expect_line out 'passed test_noisy.Noisy.test_first'
 expect_line out 'passed test_noisy.Noisy.test_rewraps'
 
@@ -59,8 +59,7 @@ class Noisy(unittest.TestCase):
 END
     python3 ../unittest_worker.py --list > list 2> /dev/null
     seq -f 'test_noisy.Noisy.test_%g' 3 | diff - list
-    rm .spoiled-times.json
-    expect_exit 1 "$PROGRAM" -j 1 --repeats 1 python3 ../unittest_worker.py < list
+    run_list 1 -j 1 --repeats 1 python3 ../unittest_worker.py
     expect_line out '    | last words'
     expect_line out 'passed test_noisy.Noisy.test_2'
     expect_line out '    | Traceback (most recent call last):'

@@ -1,20 +1,29 @@
 # Helpers for the scripts here, which run the built program, $PROGRAM, in an empty folder.
 
-# Runs a command, saves what it prints in the files out and err, and checks its exit code. A
-# run that finishes, and so exits with 0 or 1, has to leave standard error empty.
+# Runs a command, saves what it prints in the files out and err, and checks how it ends. That's an
+# exit code, such as 2, if standard error has to stay empty, and otherwise one such as 2+stderr.
 expect_exit() {
-  expected_code=$1
+  expected_ending=$1
   shift
-  code=0
-  "$@" > out 2> err || code=$?
-  if [ "$code" != "$expected_code" ]; then
-    echo "$*: expected exit code $expected_code, but got $code: $(cat err)"
+  ending=0
+  "$@" > out 2> err || ending=$?
+  [ ! -s err ] || ending=$ending+stderr
+  if [ "$ending" != "$expected_ending" ]; then
+    echo "$*: expected to end with $expected_ending, but got $ending: $(cat err)"
     exit 1
   fi
-  if [ "$code" -lt 2 ] && [ -s err ]; then
-    echo "$*: expected nothing on standard error, but got: $(cat err)"
-    exit 1
-  fi
+}
+
+write_list() { printf '%s\n' "$@" > list; }
+
+# Runs the program on the file list. Its arguments follow the ending, which is as for expect_exit.
+# A run that gives a report has to save its times, and they're removed so that the next list is
+# dealt in its own order.
+run_list() {
+  list_ending=$1
+  shift
+  expect_exit "$list_ending" "$PROGRAM" "$@" < list
+  [ ! -s out ] || rm .spoiled-times.json
 }
 
 expect_text() {

@@ -3,22 +3,14 @@
 set -e
 . "$(dirname "$0")/helpers.sh"
 
-# Hunts among the tests that follow the exit code and the number of jobs, and forgets their times.
-hunt() {
-  exit_code=$1 jobs=$2
-  shift 2
-  printf '%s\n' "$@" > list
-  expect_exit "$exit_code" "$PROGRAM" --hunt -j "$jobs" sh worker.sh < list
-  rm .spoiled-times.json
-}
-
 make_worker < /dev/null
 
 # The tests are dealt by their times, and then swept in the order of the list and in reverse.
 cat > .spoiled-times.json <<'END'
 {"milliseconds": {"printf c >> runs": 30, "printf a >> runs": 20, "printf b >> runs": 10}}
 END
-hunt 0 1 'printf a >> runs' 'printf b >> runs' 'printf c >> runs'
+write_list 'printf a >> runs' 'printf b >> runs' 'printf c >> runs'
+run_list 0 --hunt -j 1 sh worker.sh
 diff - out <<'END'
 passed printf a >> runs
 passed printf b >> runs
@@ -29,7 +21,8 @@ END
 [ "$(cat runs)" = cababccba ]
 
 # A victim is listed before its culprit.
-hunt 1 1 '[ -z "$x" ]' true x=1
+write_list '[ -z "$x" ]' true x=1
+run_list 1 --hunt -j 1 sh worker.sh
 diff - out <<'END'
 passed true
 passed x=1
@@ -42,7 +35,8 @@ spoiled [ -z "$x" ]
 END
 
 # One victim is only reached after another has ended the sweep's first worker.
-hunt 1 1 '[ -z "$y" ]' y=1 '[ -z "$x" ] || exit 4' 'exit 3' x=1
+write_list '[ -z "$y" ]' y=1 '[ -z "$x" ] || exit 4' 'exit 3' x=1
+run_list 1 --hunt -j 1 sh worker.sh
 diff - out <<'END'
 passed y=1
 passed x=1
@@ -62,7 +56,8 @@ spoiled [ -z "$x" ] || exit 4
 END
 
 # One test needs another, and a broken one spoils a third, whichever workers they're dealt to.
-hunt 1 3 y=1 '[ -n "$y" ]' 'x=1; false' '[ -z "$x" ]'
+write_list y=1 '[ -n "$y" ]' 'x=1; false' '[ -z "$x" ]'
+run_list 1 --hunt -j 3 sh worker.sh
 diff - out <<'END'
 passed y=1
 
@@ -86,7 +81,8 @@ END
 cat > .spoiled-times.json <<'END'
 {"milliseconds": {"a=1": 1, ": idle": 2, "b=$a": 3, "[ \"$b\" = 1 ] || { echo no b; false; }": 4}}
 END
-hunt 1 1 a=1 ': idle' 'b=$a' '[ "$b" = 1 ] || { echo no b; false; }'
+write_list a=1 ': idle' 'b=$a' '[ "$b" = 1 ] || { echo no b; false; }'
+run_list 1 --hunt -j 1 sh worker.sh
 diff - out <<'END'
 passed a=1
 passed : idle
@@ -103,7 +99,8 @@ dependent [ "$b" = 1 ] || { echo no b; false; }
 END
 
 # A test passes just once.
-hunt 1 1 true '[ ! -e once ] && touch once'
+write_list true '[ ! -e once ] && touch once'
+run_list 1 --hunt -j 1 sh worker.sh
 diff - out <<'END'
 passed true
 
@@ -114,7 +111,7 @@ erratic [ ! -e once ] && touch once
 2 tests: 1 passed, 0 broken, 1 erratic, 0 spoiled
 END
 
-# One run finds all ten victims and five dependent tests among 200, whatever times the last one saved.
+# One run finds all ten victims and five dependent tests among 200, whatever times the last saved.
 for n in 1 2 3 4 5 6 7 8 9 10; do
   printf '%s\n' "x$n=1" "[ -z \"\$x$n\" ]"
   [ "$n" -gt 5 ] || printf '%s\n' "y$n=1" "[ -n \"\$y$n\" ]"
@@ -131,7 +128,8 @@ make_worker <<'END'
 echo >> starts
 [ $(wc -l < starts) -le 2 ] || { echo "lock is held"; exit 7; }
 END
-hunt 2 1 true false
+write_list true false
+run_list 2+stderr --hunt -j 1 sh worker.sh
 expect_line err '    | lock is held'
 diff - out <<'END'
 unjudged true

@@ -3,22 +3,12 @@
 set -e
 . "$(dirname "$0")/helpers.sh"
 
-# Runs the tests that follow the exit code and the options, in that order, on one worker. Standard
-# error has to stay empty.
-judge() {
-  exit_code=$1 options=$2
-  shift 2
-  printf '%s\n' "$@" > list
-  expect_exit "$exit_code" "$PROGRAM" $options -j 1 sh worker.sh < list
-  diff /dev/null err
-  rm .spoiled-times.json
-}
-
 make_worker < /dev/null
 
 # The limit isn't reached, even if it's longer than the clock can count.
+write_list '[ -z "$x" ]' x=1 '[ -n "$x" ]' false
 for time in 1m 300000000h; do
-  judge 1 "--hunt --judge-time $time" '[ -z "$x" ]' x=1 '[ -n "$x" ]' false
+  run_list 1 --hunt --judge-time $time -j 1 sh worker.sh
   diff - out <<'END'
 passed x=1
 
@@ -40,7 +30,8 @@ END
 done
 
 # With no time, nothing is retried.
-judge 2 '--judge-time 0s' true 'printf a >> runs; echo oops; false' 'exit 3'
+write_list true 'printf a >> runs; echo oops; false' 'exit 3'
+run_list 2 --judge-time 0s -j 1 sh worker.sh
 diff - out <<'END'
 passed true
 
@@ -54,7 +45,8 @@ unjudged exit 3
 
 3 tests: 1 passed, 0 broken, 0 erratic, 0 spoiled, 2 unjudged
 END
-judge 0 '--judge-time 0s' '[ "$(cat runs)" = a ]'
+write_list '[ "$(cat runs)" = a ]'
+run_list 0 --judge-time 0s -j 1 sh worker.sh
 diff - out <<'END'
 passed [ "$(cat runs)" = a ]
 
@@ -62,7 +54,8 @@ passed [ "$(cat runs)" = a ]
 END
 
 # The sweeps are still made.
-judge 2 '--hunt --judge-time 0s' '[ -z "$x" ]' x=1
+write_list '[ -z "$x" ]' x=1
+run_list 2 --hunt --judge-time 0s -j 1 sh worker.sh
 diff - out <<'END'
 passed x=1
 
@@ -74,8 +67,9 @@ unjudged [ -z "$x" ]
 END
 
 # A retry hangs, and ignores SIGTERM.
-judge 2 '--judge-time 1500ms' \
-  false 'if [ -e seen ]; then trap "" TERM; sleep 30; fi; touch seen; echo first; false' 'exit 3' true
+write_list false 'if [ -e seen ]; then trap "" TERM; sleep 30; fi; touch seen; echo first; false' \
+  'exit 3' true
+run_list 2 --judge-time 1500ms -j 1 sh worker.sh
 diff - out <<'END'
 passed true
 
@@ -95,7 +89,8 @@ unjudged exit 3
 END
 
 # It's one allowance for all the tests.
-judge 2 '--judge-time 2700ms' 'sleep 0.6; false # a' 'sleep 0.6; false # b'
+write_list 'sleep 0.6; false # a' 'sleep 0.6; false # b'
+run_list 2 --judge-time 2700ms -j 1 sh worker.sh
 diff - out <<'END'
 broken sleep 0.6; false # a
     It fails alone too.
@@ -109,7 +104,8 @@ unjudged sleep 0.6; false # b
 END
 
 # The dealing and the sweeps take none of it.
-judge 1 '--hunt --judge-time 1s' 'sleep 1.2' false
+write_list 'sleep 1.2' false
+run_list 1 --hunt --judge-time 1s -j 1 sh worker.sh
 diff - out <<'END'
 passed sleep 1.2
 
@@ -120,8 +116,9 @@ broken false
 2 tests: 1 passed, 1 broken, 0 erratic, 0 spoiled
 END
 
+write_list 'touch ran'
 for time in soon -1s; do
-  echo 'touch ran' | expect_exit 2 "$PROGRAM" --judge-time $time -j 1 sh worker.sh
+  run_list 2+stderr --judge-time $time -j 1 sh worker.sh
   expect_text err judge-time
   diff /dev/null out
   [ ! -e ran ]
@@ -133,11 +130,10 @@ expect_text out '--judge-time DURATION'
 # Runs the list with a second for judging, which its test `stalls` uses up. The report has to come
 # within 5 seconds of the SIGTERM that follows.
 expect_prompt_report() {
-  rm -f seen stopped .spoiled-times.json
-  expect_exit 2 "$PROGRAM" --judge-time 1s -j 1 sh worker.sh < list
+  rm -f seen stopped
+  run_list 2 --judge-time 1s -j 1 sh worker.sh
   late=$((($(date +%s%N) - $(cat stopped)) / 1000000))
   [ "$late" -lt 5000 ] || { echo "the report came $late ms after the time was up"; exit 1; }
-  diff /dev/null err
   if grep -qs '^State:.[^Z]' "/proc/$(cat daemon)/status"; then echo "a daemon is left"; exit 1; fi
 }
 
@@ -152,7 +148,7 @@ END
 
 # The worker can still print as it cleans up, and is killed whatever it does then.
 for deed in yes 'yes >&4' 'kill -STOP $$'; do
-  echo "stalls '$deed'" > list
+  write_list "stalls '$deed'"
   expect_prompt_report
   expect_line out '    It failed, and the time for judging ran out.'
 done

@@ -12,7 +12,7 @@ crashes() { exit 1; }
 END
 
 seq -f 'true %g' 10000 | sed -e '2000a loads' -e '7000a fires' -e '$a victim' > list
-expect_exit 1 "$PROGRAM" -j 1 --tests list sh worker.sh
+run_list 1 -j 1 sh worker.sh
 grep -v '^passed ' out > rest
 diff - rest <<'END'
 
@@ -25,7 +25,7 @@ spoiled victim
 END
 
 # A hunt finds a test at the start that needs one near the end, and a victim that's dealt too soon.
-rm .spoiled-times.json
+# Its times are kept, so that the last run has many to read.
 seq -f 'true %g' 5000 | sed -e '1i needy' -e '1i victim' -e '2000a fires' -e '4000a loads' > list
 expect_exit 1 "$PROGRAM" --hunt -j 4 --tests list sh worker.sh
 grep -v '^passed ' out > rest

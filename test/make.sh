@@ -25,7 +25,7 @@ expect_report() {
   done
 }
 
-printf '%s\n' 'make build' true > list
+write_list 'make build' true
 cat > both_passed <<'END'
 passed make build
 passed true
@@ -40,7 +40,7 @@ expect_report -j2 'MODE=very fast' 'STEP=[ "$(MODE)" = "very fast" ]' < both_pas
 expect_report -j2 -i STEP=false < both_passed
 
 # A real culprit is still found, by the workers of the sweeps and the replays.
-printf '%s\n' '[ -z "$x" ]' 'make build' x=1 > list
+write_list '[ -z "$x" ]' 'make build' x=1
 export HUNT=--hunt
 expect_report -j4 <<'END'
 passed make build
@@ -62,7 +62,7 @@ check: ; @$(SPOILED)
 check_plus: ; +@$(SPOILED)
 check_nested: ; @$(MAKE) check
 END
-echo 'env > seen; ls /proc/$$/fd > descriptors' > list
+write_list 'env > seen; ls /proc/$$/fd > descriptors'
 
 # Sorts variables, apart from those that Stet keeps for itself.
 variables() { grep -av '^STET_' "$1" | LC_ALL=C sort; }
@@ -90,5 +90,5 @@ expect_as_serial -k 'X=a  -j3 --jobserver-auth=3,4 \ $$b' 'Y=ends\' 'Z=-- '
 expect_as_serial "X=$(printf 'a\tb\n-j2 \303\251 \377')"
 
 # With no build around the runner, the jobs that the user asks for still reach a test's own.
-echo '[ "$MAKEFLAGS" = -j8 ] && [ -z "${MFLAGS+set}" ]' > list
+write_list '[ "$MAKEFLAGS" = -j8 ] && [ -z "${MFLAGS+set}" ]'
 expect_exit 0 env MAKEFLAGS=-j8 "$PROGRAM" -t list sh worker.sh

@@ -8,18 +8,14 @@ cp "$(dirname "$0")/../demo/unittest_worker.py" .
 unset PYTHONWARNINGS PYTHONUNBUFFERED
 export PYTHONDONTWRITEBYTECODE=1
 top=$PWD
+worker='python3 ../unittest_worker.py'
 
 new_suite() { mkdir "$top/$1"; cd "$top/$1"; }
 
-# Runs the tests in the file list, with no saved times, and checks the exit code.
-run_list() {
-  rm -f .spoiled-times.json
-  expect_exit "$1" "$PROGRAM" -j 1 --timeout 10s python3 ../unittest_worker.py < list
-}
-
+# Runs all the tests that the worker lists, and checks the exit code.
 run_suite() {
-  python3 ../unittest_worker.py --list > list
-  run_list "$1"
+  $worker --list > list
+  run_list "$1" -j 1 --timeout 10s $worker
 }
 
 # An example in the documentation, and a test that's added for each of three values.
@@ -62,13 +58,13 @@ expect_line out '2 tests: 2 passed, 0 broken, 0 erratic, 0 spoiled'
 # A worker can be asked for the same test twice.
 printf '%s\n' 'one test_b.Even.test_even' 'two test_b.Even.test_even' > requests
 sed -i 's/(2, 4)/(2, 3)/' test_b.py
-python3 ../unittest_worker.py 3< requests 4> replies 2> /dev/null
+$worker 3< requests 4> replies 2> /dev/null
 printf '%s\n' ready 'fail one' 'fail two' | diff - replies
 
 # A listed test whose module won't load on the worker isn't passed for having nothing to run.
 echo 'raise OSError("the port is taken")' >> test_a.py
-echo lib > list
-run_list 1
+write_list lib
+run_list 1 -j 1 --timeout 10s $worker
 expect_line out '    | OSError: the port is taken'
 
 # What a module does as it's imported is no test's doing.

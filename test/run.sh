@@ -31,8 +31,8 @@ all_ended() {
   done
 }
 
-printf '%s\n' forges floods answers_slowly eats_input leaves_daemon crashes closes_output > list
-expect_exit 1 "$PROGRAM" --tests list sh worker.sh
+write_list forges floods answers_slowly eats_input leaves_daemon crashes closes_output
+run_list 1 sh worker.sh
 for name in floods answers_slowly eats_input leaves_daemon closes_output; do
   expect_line out "passed $name"
 done
@@ -41,21 +41,21 @@ expect_text out 'was killed by signal 9'
 all_ended
 
 # A process is left behind by a worker that exits in a test, and by one that exits after its last.
-echo exits > list
-expect_exit 1 "$PROGRAM" --tests list sh worker.sh
+write_list exits
+run_list 1 sh worker.sh
 expect_text out 'exited with code 3'
-echo leaves_daemon > list
-expect_exit 0 "$PROGRAM" --tests list sh worker.sh
+write_list leaves_daemon
+run_list 0 sh worker.sh
 all_ended
 
-echo hangs > list
-expect_exit 1 "$PROGRAM" --tests list --timeout 2s --repeats 1 sh worker.sh
+write_list hangs
+run_list 1 --timeout 2s --repeats 1 sh worker.sh
 expect_text out 'ran out of time'
 all_ended
 
 # A victim is traced to its culprit even if it's killed, or hangs.
-printf '%s\n' corrupts dies_if_corrupt jams hangs_if_jammed > list
-expect_exit 1 "$PROGRAM" -j 1 --tests list --timeout 2s --repeats 1 sh worker.sh
+write_list corrupts dies_if_corrupt jams hangs_if_jammed
+run_list 1 -j 1 --timeout 2s --repeats 1 sh worker.sh
 grep -v '^passed ' out > rest
 diff - rest <<'END'
 
@@ -70,28 +70,28 @@ spoiled hangs_if_jammed
 END
 
 # A worker can't read the runner's standard input.
-echo has_no_input > list
+write_list has_no_input
 echo typed | expect_exit 0 "$PROGRAM" --tests list sh worker.sh
 
 # The last 2,000 bytes are 333 lines of 6 bytes, and the end of the line before them.
-echo talks > list
-expect_exit 1 "$PROGRAM" --tests list sh worker.sh
+write_list talks
+run_list 1 sh worker.sh
 sed -n 's/^    | //p' out > quoted
 seq -w 10000 | tail -c 2000 | diff - quoted
 
 # SIGTERM gives a worker time to clean up, and one that ignores it is killed.
-printf '%s\n' cleans_up ignores_term > list
+write_list cleans_up ignores_term
 expect_exit 1 timeout 60 "$PROGRAM" -j 2 --tests list --timeout 2s --repeats 1 sh worker.sh
 expect_line out '    | cleaned up'
 expect_line out 'broken ignores_term'
 all_ended
 
-echo lingers > list
-expect_exit 0 "$PROGRAM" --tests list sh worker.sh
+write_list lingers
+run_list 0 sh worker.sh
 test -e lingered
 
 # However the runner ends, its workers and their daemons end too.
-echo hangs > list
+write_list hangs
 for signal in TERM KILL; do
   rm hanging
   "$PROGRAM" --tests list sh worker.sh &
@@ -101,19 +101,19 @@ for signal in TERM KILL; do
 done
 
 # A worker that doesn't start is no test's fault.
-expect_exit 2 "$PROGRAM" --tests list ./missing
+run_list 2+stderr ./missing
 expect_text err "can't start a worker"
-expect_exit 2 "$PROGRAM" --tests list sh -c 'echo no such module; exit 7'
+run_list 2+stderr sh -c 'echo no such module; exit 7'
 expect_text err 'a worker exited with code 7 before it said that it was ready'
 expect_line err '    | no such module'
-expect_exit 2 "$PROGRAM" --tests list sh -c 'echo database not ready >&4; exit 7'
+run_list 2+stderr sh -c 'echo database not ready >&4; exit 7'
 expect_text err 'a worker exited with code 7 before it said that it was ready'
 
 # Nor is one that stops starting halfway, whether that's in the dealing or in a retry.
 for names in 'exits true' 'true false'; do
-  rm -f started .spoiled-times.json
-  printf '%s\n' $names > list
-  expect_exit 2 "$PROGRAM" -j 1 --tests list sh -c '[ -e started ] && exit 7; : > started; . ./worker.sh'
+  rm -f started
+  write_list $names
+  run_list 2+stderr -j 1 sh -c '[ -e started ] && exit 7; : > started; . ./worker.sh'
   expect_text err 'a worker exited with code 7 before it said that it was ready'
   expect_text out '0 broken, 0 erratic, 0 spoiled'
   expect_line out "unjudged ${names#* }"

@@ -3,15 +3,8 @@
 set -e
 . "$(dirname "$0")/helpers.sh"
 
-# Runs the tests that follow the exit code and the number of jobs, in that order. A start has to
-# fail, and be described once.
-run_locked() {
-  expected_code=$1 jobs=$2
-  shift 2
-  rm -rf lock .spoiled-times.json
-  code=0
-  printf '%s\n' "$@" | "$PROGRAM" -j "$jobs" sh worker.sh > out 2> err || code=$?
-  [ "$code" = "$expected_code" ] || { echo "$*: exit code $code: $(cat err)"; exit 1; }
+# The first start to fail is described, and no other.
+expect_one_complaint() {
   diff - err <<'END'
 spoiled: a worker exited with code 7 before it said that it was ready
     | lock is held
@@ -23,7 +16,9 @@ make_worker <<'END'
 END
 
 # A test crashes, and its worker can't be replaced.
-run_locked 2 1 true false 'touch lock; exit 3' ': late'
+write_list true false 'touch lock; exit 3' ': late'
+run_list 2+stderr -j 1 sh worker.sh
+expect_one_complaint
 diff - out <<'END'
 passed true
 
@@ -40,13 +35,17 @@ unjudged : late
 END
 
 # The lock is still there, so now no worker ever gets ready.
-echo true | expect_exit 2 "$PROGRAM" -j 1 sh worker.sh
-expect_line err '    | lock is held'
+write_list true
+run_list 2+stderr -j 1 sh worker.sh
+expect_one_complaint
 diff /dev/null out
+rm lock
 
 # A retry leaves the lock, after two failures have been judged.
-run_locked 2 1 false x=1 '[ -z "$x" ]' \
+write_list false x=1 '[ -z "$x" ]' \
   'if [ -z "$x" ]; then touch lock; else echo dealt; fi; false' '! true'
+run_list 2+stderr -j 1 sh worker.sh
+expect_one_complaint
 diff - out <<'END'
 passed x=1
 
@@ -68,13 +67,16 @@ unjudged ! true
 
 5 tests: 1 passed, 1 broken, 0 erratic, 1 spoiled, 2 unjudged
 END
+rm lock
 
 # Only one worker can run at a time, which is enough to judge every test.
 make_worker <<'END'
 mkdir lock 2> /dev/null || { echo "lock is held"; exit 7; }
 trap 'rmdir lock' EXIT
 END
-run_locked 1 3 'sleep 0.5' 'sleep 0.4; false' 'sleep 0.3'
+write_list 'sleep 0.5' 'sleep 0.4; false' 'sleep 0.3'
+run_list 1+stderr -j 3 sh worker.sh
+expect_one_complaint
 diff - out <<'END'
 passed sleep 0.5
 passed sleep 0.3
@@ -89,14 +91,15 @@ END
 # The worker's program is gone, so there's no process to wait for.
 { echo '#!/bin/sh'; cat worker.sh; } > vanishing
 chmod +x vanishing
-printf '%s\n' true 'rm vanishing; false' | expect_exit 2 "$PROGRAM" -j 1 ./vanishing
+write_list true 'rm vanishing; false'
+run_list 2+stderr -j 1 ./vanishing
 expect_text err "can't start a worker"
 expect_line out '2 tests: 1 passed, 0 broken, 0 erratic, 0 spoiled, 1 unjudged'
 
 # There aren't enough open files for every job, and those that start take all the tests.
 make_worker < /dev/null
 seq -f 'sleep 0.1 # %g' 100 > list
-(ulimit -n 128; "$PROGRAM" -j 100 --tests list sh worker.sh > out 2> err)
+(ulimit -n 128; run_list 0+stderr -j 100 sh worker.sh)
 expect_line out '100 tests: 100 passed, 0 broken, 0 erratic, 0 spoiled'
 expect_text err "can't start a worker"
 [ "$(wc -l < err)" = 1 ]

@@ -10,9 +10,9 @@ sed -i '/^while read/a echo >> runs' worker.sh
 # Runs so many bystanders, one culprit and so many victims, which may take at most so many runs.
 expect_one_search() {
   bystanders=$1 victims=$2 most_runs=$3
-  rm -f runs .spoiled-times.json
+  rm -f runs
   { seq -f ': %g' "$bystanders"; echo x=1; seq -f '[ -z "$x" ] # %g' "$victims"; } > list
-  expect_exit 1 "$PROGRAM" -j 1 sh worker.sh < list
+  run_list 1 -j 1 sh worker.sh
   {
     seq -f 'passed : %g' "$bystanders"
     printf 'passed x=1\n\n'
@@ -29,16 +29,16 @@ expect_one_search 40 20 700
 expect_one_search 0 400 10000
 
 # A hunt among 400 tests and the one that they need, which is listed in their midst, does as well.
-rm -f runs .spoiled-times.json
+rm -f runs
 seq -f '[ -n "$y" ] # %g' 400 | sed '200a y=1' > list
-expect_exit 1 "$PROGRAM" --hunt -j 4 sh worker.sh < list
+run_list 1 --hunt -j 4 sh worker.sh
 expect_line out '401 tests: 1 passed, 0 broken, 0 erratic, 0 spoiled, 400 dependent'
 [ "$(grep '^    needs ' out | sort -u)" = '    needs y=1' ]
 [ "$(wc -l < runs)" -le 10000 ] || { echo "that took $(wc -l < runs) runs"; exit 1; }
 
 # A known culprit that a victim doesn't need isn't named.
-printf '%s\n' a=1 b=1 c=1 '[ "$a$b" != 11 ]' '[ -z "$b" ]' '[ -z "$c" ]' > list
-expect_exit 1 "$PROGRAM" -j 1 sh worker.sh < list
+write_list a=1 b=1 c=1 '[ "$a$b" != 11 ]' '[ -z "$b" ]' '[ -z "$c" ]' > list
+run_list 1 -j 1 sh worker.sh
 diff - out <<'END'
 passed a=1
 passed b=1
@@ -62,8 +62,8 @@ END
 cat > .spoiled-times.json <<'END'
 {"milliseconds": {"c=1": 40, "[ -z \"$a$c\" ]": 30, "a=1": 20, "[ -z \"$a\" ]": 10}}
 END
-printf '%s\n' a=1 '[ -z "$a" ]' c=1 '[ -z "$a$c" ]' > list
-expect_exit 1 "$PROGRAM" -j 1 sh worker.sh < list
+write_list a=1 '[ -z "$a" ]' c=1 '[ -z "$a$c" ]' > list
+run_list 1 -j 1 sh worker.sh
 diff - out <<'END'
 passed a=1
 passed c=1

@@ -18,7 +18,6 @@ END
   echo victim
 } > list
 run_list 2 --hunt -j 1 --repeats 1 --timeout 1h --judge-time 150s sh worker.sh
-late=$((($(date +%s%N) - $(cat stopped)) / 1000000))
+expect_prompt_report
 echo "the report came $late ms after the time was up"
-[ "$late" -lt 5000 ]
 expect_line out '210,003 tests: 200,002 passed, 0 broken, 0 erratic, 0 spoiled, 10,001 unjudged'

@@ -34,6 +34,22 @@ expect_line() {
   grep -qxF -- "$2" "$1" || { echo "expected the line '$2' in $1, but got: $(cat "$1")"; exit 1; }
 }
 
+# The report has to have come within 5 seconds of the SIGTERM that ended the judging. A worker notes
+# when that was by `date +%s%N > stopped`. This sets $late to the milliseconds that it took.
+expect_prompt_report() {
+  late=$((($(date +%s%N) - $(cat stopped)) / 1000000))
+  [ "$late" -lt 5000 ] || { echo "the report came $late ms after the time was up"; exit 1; }
+}
+
+# Whether every process in the file pids has ended. A zombie counts as having ended.
+all_ended() {
+  for pid in $(cat pids); do
+    if grep -qs '^State:.[^Z]' "/proc/$pid/status"; then return 1; fi
+  done
+}
+
+expect_all_ended() { all_ended || { echo "process $pid is left running"; exit 1; }; }
+
 # Waits up to 10 seconds for a command to succeed.
 eventually() {
   tries=0

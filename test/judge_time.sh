@@ -127,20 +127,18 @@ done
 expect_exit 0 "$PROGRAM" --help
 expect_text out '--judge-time DURATION'
 
-# Runs the list with a second for judging, which its test `stalls` uses up. The report has to come
-# within 5 seconds of the SIGTERM that follows.
-expect_prompt_report() {
+# Runs the list with a second for judging, which its test `stalls` uses up.
+run_stalled() {
   rm -f seen stopped
   run_list 2 --judge-time 1s -j 1 sh worker.sh
-  late=$((($(date +%s%N) - $(cat stopped)) / 1000000))
-  [ "$late" -lt 5000 ] || { echo "the report came $late ms after the time was up"; exit 1; }
-  if grep -qs '^State:.[^Z]' "/proc/$(cat daemon)/status"; then echo "a daemon is left"; exit 1; fi
+  expect_prompt_report
+  expect_all_ended
 }
 
 make_worker <<'END'
 stalls() {
   [ -e seen ] || { touch seen; return 1; }
-  setsid sleep 100 & echo $! > daemon
+  setsid sleep 100 & echo $! >> pids
   trap 'head -c 1000000 /dev/zero; date +%s%N > stopped' TERM
   while :; do eval "$1"; done
 }
@@ -149,11 +147,11 @@ END
 # The worker can still print as it cleans up, and is killed whatever it does then.
 for deed in yes 'yes >&4' 'kill -STOP $$'; do
   write_list "stalls '$deed'"
-  expect_prompt_report
+  run_stalled
   expect_line out '    It failed, and the time for judging ran out.'
 done
 
 # However many failures are left, and however long their histories are, they don't hold it up.
 { echo "stalls 'sleep 100'"; seq -f 'false %g' 50000; } > list
-expect_prompt_report
+run_stalled
 expect_line out '50,001 tests: 0 passed, 0 broken, 0 erratic, 0 spoiled, 50,001 unjudged'

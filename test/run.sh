@@ -25,12 +25,6 @@ lingers() { trap 'sleep 0.2; touch lingered' EXIT; }
 hangs() { leaves_daemon; touch hanging; yes; }
 END
 
-all_ended() {
-  for pid in $(cat pids); do
-    if grep -qs '^State:.[^Z]' "/proc/$pid/status"; then return 1; fi
-  done
-}
-
 write_list forges floods answers_slowly eats_input leaves_daemon crashes closes_output
 run_list 1 sh worker.sh
 for name in floods answers_slowly eats_input leaves_daemon closes_output; do
@@ -38,7 +32,7 @@ for name in floods answers_slowly eats_input leaves_daemon closes_output; do
 done
 expect_line out 'broken forges'
 expect_text out 'was killed by signal 9'
-all_ended
+expect_all_ended
 
 # A process is left behind by a worker that exits in a test, and by one that exits after its last.
 write_list exits
@@ -46,12 +40,12 @@ run_list 1 sh worker.sh
 expect_text out 'exited with code 3'
 write_list leaves_daemon
 run_list 0 sh worker.sh
-all_ended
+expect_all_ended
 
 write_list hangs
 run_list 1 --timeout 2s --repeats 1 sh worker.sh
 expect_text out 'ran out of time'
-all_ended
+expect_all_ended
 
 # A victim is traced to its culprit even if it's killed, or hangs.
 write_list corrupts dies_if_corrupt jams hangs_if_jammed
@@ -84,7 +78,7 @@ write_list cleans_up ignores_term
 expect_exit 1 timeout 60 "$PROGRAM" -j 2 --tests list --timeout 2s --repeats 1 sh worker.sh
 expect_line out '    | cleaned up'
 expect_line out 'broken ignores_term'
-all_ended
+expect_all_ended
 
 write_list lingers
 run_list 0 sh worker.sh
@@ -118,4 +112,4 @@ for names in 'exits true' 'true false'; do
   expect_text out '0 broken, 0 erratic, 0 spoiled'
   expect_line out "unjudged ${names#* }"
 done
-all_ended
+expect_all_ended

@@ -93,23 +93,3 @@ for signal in TERM KILL; do
   kill -$signal $!
   eventually all_ended
 done
-
-# A worker that doesn't start is no test's fault.
-run_list 2+stderr ./missing
-expect_text err "can't start a worker"
-run_list 2+stderr sh -c 'echo no such module; exit 7'
-expect_text err 'a worker exited with code 7 before it said that it was ready'
-expect_line err '    | no such module'
-run_list 2+stderr sh -c 'echo database not ready >&4; exit 7'
-expect_text err 'a worker exited with code 7 before it said that it was ready'
-
-# Nor is one that stops starting halfway, whether that's in the dealing or in a retry.
-for names in 'exits true' 'true false'; do
-  rm -f started
-  write_list $names
-  run_list 2+stderr -j 1 sh -c '[ -e started ] && exit 7; : > started; . ./worker.sh'
-  expect_text err 'a worker exited with code 7 before it said that it was ready'
-  expect_text out '0 broken, 0 erratic, 0 spoiled'
-  expect_line out "unjudged ${names#* }"
-done
-expect_all_ended

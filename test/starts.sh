@@ -1,5 +1,5 @@
 #!/bin/sh
-# Tries the built program on workers that stop starting partway through a run.
+# Tries the built program on workers that don't start, or that stop starting partway through a run.
 set -e
 . "$(dirname "$0")/helpers.sh"
 
@@ -10,6 +10,33 @@ spoiled: a worker exited with code 7 before it said that it was ready
     | lock is held
 END
 }
+
+# A worker that doesn't start is no test's fault.
+write_list true
+run_list 2+stderr ./missing
+expect_text err "can't start a worker"
+run_list 2+stderr sh -c 'echo no such module; exit 7'
+expect_text err 'a worker exited with code 7 before it said that it was ready'
+expect_line err '    | no such module'
+run_list 2+stderr sh -c 'echo database not ready >&4; exit 7'
+expect_text err 'a worker exited with code 7 before it said that it was ready'
+
+# Nor is one that stops starting halfway, whether that's in the dealing or in a retry.
+make_worker <<'END'
+echo $$ >> pids
+[ -e started ] && { echo "lock is held"; exit 7; }
+touch started
+exits() { sleep 100 & echo $! >> pids; exit 3; }
+END
+for names in 'exits true' 'true false'; do
+  rm -f started
+  write_list $names
+  run_list 2+stderr -j 1 sh worker.sh
+  expect_one_complaint
+  expect_text out '0 broken, 0 erratic, 0 spoiled'
+  expect_line out "unjudged ${names#* }"
+done
+expect_all_ended
 
 make_worker <<'END'
 [ -e lock ] && { echo "lock is held"; exit 7; }

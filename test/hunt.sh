@@ -111,6 +111,26 @@ erratic [ ! -e once ] && touch once
 2 tests: 1 passed, 0 broken, 1 erratic, 0 spoiled
 END
 
+# A test only passes in another's replay, once the test that undoes its helper has been dropped.
+write_list 'x=1; a=1' x= 'b=1; [ -n "$x" ]' '[ "$a$b" != 11 ]'
+run_list 1 --hunt -j 1 sh worker.sh
+diff - out <<'END'
+passed x=1; a=1
+passed x=
+
+spoiled [ "$a$b" != 11 ]
+    by x=1; a=1
+    by b=1; [ -n "$x" ]
+    The worker reported a failure.
+
+dependent b=1; [ -n "$x" ]
+    needs x=1; a=1
+    It fails alone.
+    The worker reported a failure.
+
+4 tests: 2 passed, 0 broken, 0 erratic, 1 spoiled, 1 dependent
+END
+
 # One run finds all ten victims and five dependent tests among 200, whatever times the last saved.
 for n in 1 2 3 4 5 6 7 8 9 10; do
   printf '%s\n' "x$n=1" "[ -z \"\$x$n\" ]"
@@ -139,4 +159,24 @@ unjudged false
     The worker reported a failure.
 
 2 tests: 0 passed, 0 broken, 0 erratic, 0 spoiled, 2 unjudged
+END
+
+# Nor will one as a test's helpers are sought.
+make_worker <<'END'
+[ -e lock ] && { echo "lock is held"; exit 7; }
+END
+write_list x=1 'echo >> n; [ $(wc -l < n) -lt 7 ] || touch lock; [ -n "$x" ]' false
+run_list 2+stderr --hunt -j 1 sh worker.sh
+expect_line err '    | lock is held'
+diff - out <<'END'
+passed x=1
+
+unjudged echo >> n; [ $(wc -l < n) -lt 7 ] || touch lock; [ -n "$x" ]
+    It failed, and no worker could be started to find out why.
+    The worker reported a failure.
+unjudged false
+    It failed, and no worker could be started to find out why.
+    The worker reported a failure.
+
+3 tests: 1 passed, 0 broken, 0 erratic, 0 spoiled, 2 unjudged
 END

@@ -88,6 +88,22 @@ unjudged exit 3
 4 tests: 1 passed, 1 broken, 0 erratic, 0 spoiled, 2 unjudged
 END
 
+# The time runs out as a test's helpers are sought.
+write_list x=1 'echo >> n; [ $(wc -l < n) -lt 7 ] || sleep 30; [ -n "$x" ]' false
+run_list 2 --hunt --judge-time 3s -j 1 sh worker.sh
+diff - out <<'END'
+passed x=1
+
+unjudged echo >> n; [ $(wc -l < n) -lt 7 ] || sleep 30; [ -n "$x" ]
+    It failed, and the time for judging ran out.
+    The worker reported a failure.
+unjudged false
+    It failed, and the time for judging ran out.
+    The worker reported a failure.
+
+3 tests: 1 passed, 0 broken, 0 erratic, 0 spoiled, 2 unjudged
+END
+
 # It's one allowance for all the tests.
 write_list 'sleep 0.6; false # a' 'sleep 0.6; false # b'
 run_list 2 --judge-time 2700ms -j 1 sh worker.sh

@@ -63,6 +63,23 @@ spoiled hangs_if_jammed
 4 tests: 2 passed, 0 broken, 0 erratic, 2 spoiled
 END
 
+# The same if the worker itself has become the process that hangs.
+write_list x=1 '[ -z "$x" ] || kill -9 $$' y=1 '[ -z "$y" ] || exec sleep 30'
+run_list 1 -j 1 --timeout 1s --repeats 1 sh worker.sh
+diff - out <<'END'
+passed x=1
+passed y=1
+
+spoiled [ -z "$x" ] || kill -9 $$
+    by x=1
+    The worker was killed by signal 9.
+spoiled [ -z "$y" ] || exec sleep 30
+    by y=1
+    The worker ran out of time.
+
+4 tests: 2 passed, 0 broken, 0 erratic, 2 spoiled
+END
+
 # A worker can't read the runner's standard input.
 write_list has_no_input
 echo typed | expect_exit 0 "$PROGRAM" --tests list sh worker.sh

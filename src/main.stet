@@ -6,7 +6,8 @@ import io
 import ./dealer { Jobs }
 import ./evidence { Evidence }
 import ./hunt
-import ./judge { Judge, Repeats }
+import ./investigator { Repeats }
+import ./judge { judge_all }
 import ./report
 import ./test_list
 import ./timings
@@ -72,7 +73,7 @@ fn run(options: Options) -> u8 {
   claim io.write_stdout.calls.size <= 1
   claim if succeeds { io.write_stdout returned _ }
   claim before io.write_stdout(printed) {
-    any Judge.judge_all(_, evidence, names) returned judgment {
+    any judge_all(_, _, evidence, names) returned judgment {
       printed == report.render(judgment.findings).bytes
         and read_names returned names
         and any dealer.deal returned dealing { dealing.book == evidence.dealt }
@@ -85,7 +86,7 @@ fn run(options: Options) -> u8 {
   }
 
   // The verdicts take in the sweeps of the listed tests exactly if this is a hunt.
-  claim before Judge.judge_all(_, evidence, names) {
+  claim before judge_all(_, _, evidence, names) {
     if options.hunt {
       any hunt.sweep_both_ways(_, _, swept) returned found { swept == names and found == evidence }
     } else {
@@ -102,14 +103,14 @@ fn run(options: Options) -> u8 {
       and (not options.hunt or hunt.sweep_both_ways returned _)
   }
 
-  claim before Judge.judge_all(judge, _, _) { deadline_after returned judge.recipe.deadline }
+  claim before judge_all(recipe, _, _, _) { deadline_after returned recipe.deadline }
 
   // Once a worker has got ready, only a cancel can keep that report from being written.
   claim Worker.start never returned _ or io.write_stdout called or fails Canceled(_)
 
   // The exit code is 0 if every test passed, 2 if any is unjudged, and otherwise 1.
   claim if succeeds {
-    any Judge.judge_all returned judgment {
+    any judge_all returned judgment {
       result <= 2
         and (result == 0) == (every finding in judgment.findings { finding.verdict is :passed })
         and (result == 2) == (any finding in judgment.findings { finding.verdict is :unjudged(_) })
@@ -139,7 +140,7 @@ fn run(options: Options) -> u8 {
   }
 
   limited = Recipe { ..recipe, deadline: deadline_after(options.judge_time) }
-  judgment = Judge { recipe: limited, repeats: options.repeats }.judge_all(evidence, names)
+  judgment = judge_all(limited, options.repeats, evidence, names)
   if (dealing.failed_start else judgment.failed_start) is some(first) { complain(first) }
   io.write_stdout(report.render(judgment.findings))
   exit_code(judgment.findings)

@@ -43,14 +43,6 @@ pub spec fn explains(blame: Blame, evidence: Evidence, victim: Str) -> Bool {
   evidence.first_failure(victim) is some(first) and first.failure.cause == blame.failure.cause
 }
 
-pub spec fn is_excused(evidence: Evidence, name: Str, progress: Progress) -> Bool {
-  has_got_to(progress, evidence, name)
-    and (progress is not :failed(_, :failed_start(_))
-      or evidence.failed_start is not none
-      or Worker.start failed FailedStart(_))
-    and (progress is not :failed(_, :out_of_time) or replay failed OutOfTime(_))
-}
-
 pub spec fn has_got_to(progress: Progress, evidence: Evidence, name: Str) -> Bool {
   match progress {
     :never_dealt => not evidence.dealt.has_run(name)
@@ -134,6 +126,9 @@ pub spec fn has_start_failed() -> Bool { Worker.start failed FailedStart(_) }
 
 pub spec fn has_time_run_out() -> Bool { replay failed OutOfTime(_) }
 
+// The three below spell out the two above, because they can't call them. Stet 55 stops with an
+// internal error when one spec function calls another that has a pattern after `failed`.
+
 pub spec fn has_halted() -> Bool {
   Worker.start failed FailedStart(_) or replay failed OutOfTime(_)
 }
@@ -144,4 +139,13 @@ pub spec fn has_kept_halt(earlier: Halt?, later: Halt?) -> Bool {
       == (earlier is some(:failed_start(_)) or Worker.start failed FailedStart(_))
     and (later is some(:out_of_time))
       == (earlier is some(:out_of_time) or replay failed OutOfTime(_))
+}
+
+// Whether an unjudged test got just as far as `progress` says, and stopped for the reason given.
+pub spec fn is_excused(evidence: Evidence, name: Str, progress: Progress) -> Bool {
+  has_got_to(progress, evidence, name)
+    and (progress is not :failed(_, :failed_start(_))
+      or evidence.failed_start is not none
+      or Worker.start failed FailedStart(_))
+    and (progress is not :failed(_, :out_of_time) or replay failed OutOfTime(_))
 }

@@ -8,10 +8,11 @@ import ./grounds {
   is_founded, is_steady_alone, never_passed, ran_before_failure, was_replayed, was_shown,
 }
 import ./investigator { Investigator, Repeats }
+import ./outcome { Failure }
 import ./shrinker { is_drawn_from }
 import ./verdict { Finding, Halt, Verdict }
 import ./watch { Watch }
-import ./worker { FailedStart, OutOfTime, Recipe, Worker }
+import ./worker { Canceled, FailedStart, OutOfTime, Recipe, Worker }
 
 data Judge {
   investigator: Investigator,
@@ -198,21 +199,10 @@ fn Judge.judge(edit self, evidence: Evidence, name: Str) -> Verdict {
     return if evidence.missed_sweep(name) { :unjudged(:missed_sweep) } else { :passed }
   }
 
-  if @halt is some(reason) { return :unjudged(:failed(first.failure, reason)) }
-  swept_alone = evidence.runs_alone(name)
-  history = first.book.predecessors(name)
-  conclusion = @investigator.diagnose(
-    name, first.failure, history, swept_alone, @culprits,
-  ) catch e {
-    reason: Halt = match e {
-      FailedStart(start) => :failed_start(start)
-      OutOfTime(_) => :out_of_time
-      else => fail e
-    }
-
-    @halt = reason
-    return :unjudged(:failed(first.failure, reason))
-  }
+  conclusion = unless_halted(edit @halt, first.failure, () => {
+    history = first.book.predecessors(name)
+    @investigator.diagnose(name, first.failure, history, evidence.runs_alone(name), @culprits)
+  })
 
   if conclusion is :spoiled(blame) { @culprits.extend(blame.culprits) }
   conclusion
@@ -256,20 +246,31 @@ fn Judge.reconsider(edit self, evidence: Evidence, name: Str, so_far: Verdict) -
 
   :broken(failure) = so_far else return so_far
   if not evidence.has_passed(name) and not @investigator.watch.has_passed(name) { return so_far }
-  if @halt is some(reason) { return :unjudged(:failed(failure, reason)) }
-  history =
-    evidence.first_pass(name) else @investigator.watch.first_pass(name) else panic("it has passed")
-  conclusion = @investigator.seek_helpers(name, failure, history, @helpers) catch e {
+  conclusion = unless_halted(edit @halt, failure, () => {
+    history = evidence.first_pass(name) else @investigator.watch.first_pass(name)
+    @investigator.seek_helpers(name, failure, history else panic("it has passed"), @helpers)
+  })
+
+  if conclusion is :dependent(need) { @helpers.extend(need.helpers) }
+  conclusion
+}
+
+// A failed start or the end of the time halts the judging for good. The test that was being
+// investigated is unjudged, with its first `failure`, and so is each that would have been later.
+fn unless_halted(
+  edit halt: Halt?,
+  failure: Failure,
+  investigate: fn() -> Verdict fails FailedStart | OutOfTime | Canceled,
+) -> Verdict {
+  if halt is some(reason) { return :unjudged(:failed(failure, reason)) }
+  investigate() catch e {
     reason: Halt = match e {
       FailedStart(start) => :failed_start(start)
       OutOfTime(_) => :out_of_time
       else => fail e
     }
 
-    @halt = reason
-    return :unjudged(:failed(failure, reason))
+    halt = reason
+    :unjudged(:failed(failure, reason))
   }
-
-  if conclusion is :dependent(need) { @helpers.extend(need.helpers) }
-  conclusion
 }

@@ -3,10 +3,10 @@ import ./outcome { Outcome }
 import ./watch { Watch }
 import ./worker { FailedStart, OutOfTime, Recipe, Worker }
 
-// Runs `predecessors` and then `victim` on a fresh worker, and returns the victim's outcome. That's
-// none if a predecessor ended the worker, which says nothing about the victim.
-// The `watch` is told of every pass.
-pub fn replay(recipe: Recipe, predecessors: [Text], victim: Str, edit watch: Watch) -> Outcome? {
+// Runs `predecessors` and then the `subject` on a fresh worker, and returns the subject's outcome.
+// That's none if a predecessor ended the worker, which says nothing about the subject. The `watch`
+// is told of every pass.
+pub fn replay(recipe: Recipe, predecessors: [Text], subject: Str, edit watch: Watch) -> Outcome? {
   // One new worker is given just these tests, in order.
   claim Worker.start.calls.size == 1
   claim before Worker.run(_, name) {
@@ -14,18 +14,18 @@ pub fn replay(recipe: Recipe, predecessors: [Text], victim: Str, edit watch: Wat
     if turn < predecessors.size {
       name == predecessors[turn]
     } else {
-      turn == predecessors.size and name == victim
+      turn == predecessors.size and name == subject
     }
   }
 
-  // The result is the victim's own, and none of them was left out.
+  // The result is the subject's own, and none of them was left out.
   claim if succeeds and result is some(outcome) {
     Worker.run.calls.size == predecessors.size + 1 and last Worker.run returned outcome
   }
 
   claim if succeeds and predecessors.is_empty() { result is not none }
 
-  // A worker that doesn't start gives no outcome, so it can't be taken for the victim's failure.
+  // A worker that doesn't start gives no outcome, so it can't be taken for the subject's failure.
   claim (fails FailedStart(_)) == Worker.start failed FailedStart(_)
 
   // Nor does a start or a run that the deadline cuts off.
@@ -47,8 +47,8 @@ pub fn replay(recipe: Recipe, predecessors: [Text], victim: Str, edit watch: Wat
     if outcome.ended_worker() { return none }
   }
 
-  ending = process.run(victim)
-  if ending is :passed { watch.note_pass(victim, sequence, predecessors.size) }
+  ending = process.run(subject)
+  if ending is :passed { watch.note_pass(subject, sequence, predecessors.size) }
   process.finish()
   ending
 }

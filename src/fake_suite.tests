@@ -55,12 +55,13 @@ pub type Sightings { seen: List<Hand> = [], running: Int = 0, peak: Int = 0 }
 
 pub fn Sightings.new() -> Sightings { Sightings {} }
 
+// What one worker saw.
 pub data Hand {
-  names: List<Text> = [],   // the tests that one worker was given
-  passed: Bool = false,     // whether the last of them passed
-  passes: List<Text> = [],  // all of them that passed
-  company: Int,             // how many other workers were running when it started
-  is_retry: Bool,           // whether the dealing was over by then
+  names: List<Text> = [],         // the tests that it was given
+  passed_names: List<Text> = [],  // those of them that passed
+  has_last_passed: Bool = false,  // whether the last of them did
+  company: Int,                   // how many other workers were running when it started
+  is_after_dealing: Bool,         // whether it's for a sweep, a retry or a replay
   start: Start,
 }
 
@@ -74,17 +75,17 @@ pub table Start | delay: Duration | gets_ready: Bool {
 }
 
 // Returns a number for the new worker, and how it's to start.
-fn Sightings.arrive(edit self, is_retry: Bool, starts: [Start]) -> (Size, Start) {
+fn Sightings.arrive(edit self, is_after_dealing: Bool, starts: [Start]) -> (Size, Start) {
   start = starts.get(@seen.size) else :quick
-  @seen.push(Hand { company: @running, is_retry, start })
+  @seen.push(Hand { company: @running, is_after_dealing, start })
   @running += 1
   @peak = max(@peak, @running)
   (@seen.size - 1, start)
 }
 
 fn Sightings.note(edit self, worker: Size, names: [Text], passed: Bool) {
-  @seen[worker] = Hand { ..@seen[worker], names, passed }
-  if passed { @seen[worker].passes.extend(names.last_items(1)) }
+  @seen[worker] = Hand { ..@seen[worker], names, has_last_passed: passed }
+  if passed { @seen[worker].passed_names.extend(names.last_items(1)) }
 }
 
 // A worker that's killed by a signal never gets to call this.
@@ -97,9 +98,9 @@ fn Sightings.most_at_once(self) -> Int { @peak }
 
 // `starts` says how the first workers start, and any others are quick.
 pub fn work(starts: [Start] = []) -> u8 {
-  // The times are saved between the dealing and the retries, so this needs a fresh folder.
-  is_retry = io.exists(".spoiled-times.json") catch _ { return 1 }
-  (worker, start) = Witness.arrive(is_retry, starts)
+  // The times are saved as soon as the dealing is over, so this needs a fresh folder.
+  is_after_dealing = io.exists(".spoiled-times.json") catch _ { return 1 }
+  (worker, start) = Witness.arrive(is_after_dealing, starts)
   if start.delay > 0s { _ = tasks.sleep(start.delay) }
   if not start.gets_ready { Console.print("worker {worker} won't start") }
   exit_code = if start.gets_ready { serve(worker) } else { 7 }

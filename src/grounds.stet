@@ -13,7 +13,7 @@ pub spec fn is_founded(finding: Finding, evidence: Evidence) -> Bool {
       and never_passed(evidence, name)
       and first_failed_with(failure, evidence, name)
   } else if finding.verdict is :erratic(_, doubt) {
-    has_passed(evidence, name, doubt)
+    is_doubt_founded(doubt, evidence, name)
   } else if finding.verdict is :spoiled(blame) {
     // Its culprits ran before its first failure, it has failed in that way after them, and it has
     // passed alone.
@@ -30,8 +30,9 @@ pub spec fn is_founded(finding: Finding, evidence: Evidence) -> Bool {
   }
 }
 
-// Only a test that's said to have no helpers needn't have passed alone.
-pub spec fn has_passed(evidence: Evidence, name: Str, doubt: Doubt) -> Bool {
+// An erratic test has passed alone. If it's said to have no helpers, it has instead failed alone
+// and passed somewhere.
+pub spec fn is_doubt_founded(doubt: Doubt, evidence: Evidence, name: Str) -> Bool {
   if doubt is :no_helpers {
     (not never_passed(evidence, name) or was_seen_passing(name)) and has_failed_alone(name)
   } else {
@@ -101,15 +102,15 @@ pub spec fn was_shown(tests: [Text], failure: Failure, subject: Str, outcome: Ou
   }
 }
 
-pub spec fn has_passed_alone(victim: Str) -> Bool {
+pub spec fn has_passed_alone(subject: Str) -> Bool {
   any replay(_, earlier, name) returned outcome {
-    earlier.is_empty() and name == victim and outcome is some(:passed)
+    earlier.is_empty() and name == subject and outcome is some(:passed)
   }
 }
 
-pub spec fn has_failed_alone(victim: Str) -> Bool {
+pub spec fn has_failed_alone(subject: Str) -> Bool {
   any replay(_, earlier, name) returned outcome {
-    earlier.is_empty() and name == victim and outcome is some(:failed(_))
+    earlier.is_empty() and name == subject and outcome is some(:failed(_))
   }
 }
 

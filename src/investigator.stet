@@ -17,11 +17,11 @@ pub type Repeats = Int where it >= 1, "has to be at least 1"
 pub data Investigator { recipe: Recipe, repeats: Repeats, watch: Watch }
 
 // Finds out why a test failed. `history` is what its worker had run before that, `swept_alone` is
-// how it did alone in any sweeps, and `blamed` has the culprits of the victims that were judged
+// how it did alone in any sweeps, and `blamed` has the culprits of the tests that were judged
 // before it.
 pub fn Investigator.diagnose(
   edit self,
-  victim: Str,
+  subject: Str,
   failure: Failure,
   history: [Text],
   swept_alone: [Outcome],
@@ -35,30 +35,31 @@ pub fn Investigator.diagnose(
   claim before Worker.start(_) { not has_halted() }
 
   // A broken test has failed alone, and never passed.
-  claim if succeeds and result is :broken(shown) { shown == failure and has_failed_alone(victim) }
+  claim if succeeds and result is :broken(shown) { shown == failure and has_failed_alone(subject) }
   claim if succeeds and result is :broken(_) {
     replay.calls.size == old @repeats and every replay(_, earlier, name) returned outcome {
-      earlier.is_empty() and name == victim and outcome is some(:failed(_))
+      earlier.is_empty() and name == subject and outcome is some(:failed(_))
     }
   }
 
   // A test that has never passed isn't called erratic.
   claim if succeeds and result is :erratic(_, doubt) {
-    doubt is not :no_helpers and (has_passed_alone(victim) or swept_alone.has(:passed))
+    doubt is not :no_helpers and (has_passed_alone(subject) or swept_alone.has(:passed))
   }
 
   // Each reason that says how it does alone is true. Only `:not_confirmed` doesn't say.
   claim if succeeds and result is :erratic(_, doubt) and doubt is not :not_confirmed {
     (doubt is :mixed_alone)
-      == (has_failed_alone(victim) or swept_alone.any(outcome => outcome is :failed(_)))
+      == (has_failed_alone(subject) or swept_alone.any(outcome => outcome is :failed(_)))
   }
 
-  // Tests are blamed only if just that sequence gave that failure, and the victim has passed alone.
+  // Tests are blamed only if just that sequence gave that failure, and the subject has passed
+  // alone.
   claim if succeeds and result is :spoiled(blame) {
-    was_replayed(blame.culprits, victim, :failed(blame.failure))
+    was_replayed(blame.culprits, subject, :failed(blame.failure))
   }
 
-  claim if succeeds and result is :spoiled(_) { has_passed_alone(victim) }
+  claim if succeeds and result is :spoiled(_) { has_passed_alone(subject) }
 
   // A crash doesn't explain a failed assertion, nor a timeout a crash.
   claim if succeeds and result is :spoiled(blame) { blame.failure.cause == failure.cause }
@@ -75,7 +76,7 @@ pub fn Investigator.diagnose(
 
   claim has_kept_watch(old @watch, @watch)
 
-  passes = @run_alone(victim) is :passed
+  passes = @run_alone(subject) is :passed
   if swept_alone.any(outcome => (outcome is :passed) != passes) {
     return :erratic(failure, :mixed_alone)
   }
@@ -83,16 +84,16 @@ pub fn Investigator.diagnose(
   for _ in 1..@repeats {
     invariant every replay(_, earlier, name) returned outcome {
       earlier.is_empty()
-        and name == victim
+        and name == subject
         and outcome is some(seen)
         and (seen is :passed) == passes
     }
 
-    if (@run_alone(victim) is :passed) != passes { return :erratic(failure, :mixed_alone) }
+    if (@run_alone(subject) is :passed) != passes { return :erratic(failure, :mixed_alone) }
   }
 
   if not passes { return :broken(failure) }
-  match @explain(victim, :failed(failure), history, blamed) {
+  match @explain(subject, :failed(failure), history, blamed) {
     :found(culprits, reproduced) => :spoiled(Blame { culprits, failure: reproduced })
     :doubted(doubt) => :erratic(failure, doubt)
   }
@@ -207,8 +208,8 @@ fn Investigator.search(
   @confirm(suspects, subject, outcome)
 }
 
-// A test that fails by chance can lead the search to innocent suspects, so they're tried afresh.
-// Runs with and without them alternate, so that a brief outage can't look like their doing.
+// An outcome that's down to chance can lead the search to the wrong suspects, so they're tried
+// afresh. Runs with and without them alternate, so that a brief outage can't look like their doing.
 fn Investigator.confirm(
   edit self,
   suspects: [Text],
@@ -227,7 +228,8 @@ fn Investigator.confirm(
   :confirmed(suspects, latest else panic("there is at least one repeat"))
 }
 
-// Leaving tests out can make a victim fail in a new way, which isn't the failure to be explained.
+// Returns the subject's outcome after `suspects`, if it's like the pass or the failure that's being
+// explained. Leaving tests out can make it fail in a new way, and that reproduces nothing.
 fn Investigator.reproduce(edit self, suspects: [Text], subject: Str, outcome: Outcome) -> Outcome? {
   seen = try replay(@recipe, suspects, subject, edit @watch)
   if seen.is_like(outcome) { seen } else { none }

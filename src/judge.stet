@@ -4,7 +4,7 @@ import ./evidence { Evidence }
 import ./experiment { has_kept_watch, replay, was_seen_passing }
 import ./grounds {
   always_passed, explains, first_failed_with, has_failed_alone, has_got_to, has_halted,
-  has_kept_halt, has_passed, has_passed_alone, has_start_failed, has_time_run_out, is_excused,
+  has_kept_halt, has_passed_alone, has_start_failed, has_time_run_out, is_doubt_founded, is_excused,
   is_founded, is_steady_alone, never_passed, ran_before_failure, was_replayed, was_shown,
 }
 import ./investigator { Investigator, Repeats }
@@ -154,7 +154,7 @@ fn Judge.judge(edit self, evidence: Evidence, name: Str) -> Verdict {
   claim never uses replay except [Investigator.diagnose]
   claim Investigator.diagnose.calls.size <= 1
   claim if succeeds and result is :broken(_) | :erratic(_, _) | :spoiled(_) {
-    any Investigator.diagnose(victim: diagnosed) returned verdict {
+    any Investigator.diagnose(subject: diagnosed) returned verdict {
       diagnosed == name and verdict == result
     }
   }
@@ -170,7 +170,7 @@ fn Judge.judge(edit self, evidence: Evidence, name: Str) -> Verdict {
   }
 
   claim if succeeds and result is :erratic(_, doubt) {
-    doubt is not :no_helpers and has_passed(evidence, name, doubt)
+    doubt is not :no_helpers and is_doubt_founded(doubt, evidence, name)
   }
 
   claim if succeeds and result is :spoiled(blame) {

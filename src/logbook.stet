@@ -86,6 +86,7 @@ pub fn Logbook.was_first(self, name: Str) -> Bool {
   @place_of(name).position == 0
 }
 
+// A logbook may lack a listed test, after a failed start or in a sweep, so callers ask `has` first.
 fn Logbook.place_of(self, name: Str) -> Place {
-  @places.get(name) else panic("every test is dealt to a worker")
+  @places.get(name) else panic("only a test that's in the logbook is looked up")
 }

@@ -239,7 +239,7 @@ test "a predecessor that dies in a replay hasn't reproduced anything" with scena
 // Returns what each worker that retried `victim` was given before it, joined by spaces.
 fn replays_of(victim: Str) -> List<Text> {
   Witness.hands()
-    .filter(hand => hand.is_retry and hand.names.last() == victim)
+    .filter(hand => hand.is_after_dealing and hand.names.last() == victim)
     .map(hand => hand.names[..hand.names.size - 1].join(" "))
 }
 
@@ -371,13 +371,13 @@ fn helpers_of(name: Str, printed: Str) -> List<Text> {
 }
 
 fn dealt_names() -> List<Text> {
-  Witness.hands().filter(hand => not hand.is_retry).flat_map(hand => hand.names).sorted()
+  Witness.hands().filter(hand => not hand.is_after_dealing).flat_map(hand => hand.names).sorted()
 }
 
 // Holds the report against what the workers saw, and not against the runner's own logbook.
 fn expect_truthful(printed: Str, names: [Text]) {
-  dealt_hands = Witness.hands().filter(hand => not hand.is_retry)
-  retries = Witness.hands().filter(hand => hand.is_retry)
+  dealt_hands = Witness.hands().filter(hand => not hand.is_after_dealing)
+  retries = Witness.hands().filter(hand => hand.is_after_dealing)
   expect dealt_names() == names.sorted()
 
   // A retry is only evidence if nothing else was running, whatever tests may share.
@@ -387,8 +387,8 @@ fn expect_truthful(printed: Str, names: [Text]) {
     sequence = culprits + [victim]
     expect not culprits.is_empty()
     expect dealt_hands.any(hand => hand.names.filter(name => sequence.has(name)) == sequence)
-    expect retries.count(hand => hand.names == sequence and not hand.passed) >= 3
-    expect retries.count(hand => hand.names == [victim] and hand.passed) >= 3
+    expect retries.count(hand => hand.names == sequence and not hand.has_last_passed) >= 3
+    expect retries.count(hand => hand.names == [victim] and hand.has_last_passed) >= 3
   }
 }
 
@@ -452,7 +452,7 @@ test "a start that fails at any step of the search leaves the victim unjudged" w
 test "no worker is started once the deck is empty" with scenarios {
   with_tool(() => {
     expect verdicts("a exit:1") == ["passed a", "broken exit:1"]
-    expect Witness.hands().count(hand => not hand.is_retry) == 1
+    expect Witness.hands().count(hand => not hand.is_after_dealing) == 1
   })
 }
 
@@ -479,7 +479,7 @@ test "whichever starts fail, the report has every test and all that was learned"
 
     // The dealing goes on for as long as any worker is left.
     dealt = dealt_names()
-    seats_left = min(jobs, names.size) - failed_starts.count(hand => not hand.is_retry)
+    seats_left = min(jobs, names.size) - failed_starts.count(hand => not hand.is_after_dealing)
     expect seats_left == 0 or (seats_left > 0 and dealt == names.sorted())
     if failed_starts.size == hands.size {
       expect result.exit_code == 2 and result.stdout == ""
@@ -490,14 +490,14 @@ test "whichever starts fail, the report has every test and all that was learned"
     expect_truthful(result.stdout, dealt)
 
     // A retry that can't start is the last, and only that leaves a test that was dealt unjudged.
-    expect hands[..hands.size - 1].all(hand => hand.start.gets_ready or not hand.is_retry)
-    was_cut_short = failed_starts.any(hand => hand.is_retry)
+    expect hands[..hands.size - 1].all(hand => hand.start.gets_ready or not hand.is_after_dealing)
+    was_cut_short = failed_starts.any(hand => hand.is_after_dealing)
     var has_stopped = false, exit_code = 0
     for index, kind in suite {
       name = names[index]
       [line] = result.stdout.lines().filter(line => line.cut(' ').1 == name) else panic("{name}")
       word = line.cut(' ').0
-      retries = hands.filter(hand => hand.is_retry and hand.names.last() == name)
+      retries = hands.filter(hand => hand.is_after_dealing and hand.names.last() == name)
       if not dealt.has(name) {
         expect result.stdout.contains("unjudged {name}\n    It was never run")
       } else if word == "unjudged" {
@@ -596,7 +596,7 @@ const hunting = "--hunt -j 1"
 
 // Returns what each worker was given after the dealing, joined by spaces.
 fn later_hands() -> List<Text> {
-  Witness.hands().filter(hand => hand.is_retry).map(hand => hand.names.join(" "))
+  Witness.hands().filter(hand => hand.is_after_dealing).map(hand => hand.names.join(" "))
 }
 
 test "a hunt sweeps in the order of the list and then in reverse, on one worker" with scenarios {
@@ -604,7 +604,7 @@ test "a hunt sweeps in the order of the list and then in reverse, on one worker"
   with_tool(() => {
     expect run_suite("b sleep:5 a", "--hunt -j {jobs}").exit_code == 0
     expect later_hands() == ["b sleep:5 a", "a sleep:5 b"]
-    expect Witness.hands().all(hand => not hand.is_retry or hand.company == 0)
+    expect Witness.hands().all(hand => not hand.is_after_dealing or hand.company == 0)
   })
 }
 
@@ -902,7 +902,7 @@ fn cast_names(cast: Cast) -> List<Text> {
 }
 
 fn ends_worker(hand: Hand, name: Str) -> Bool {
-  not hand.passes.has(name) and (name.starts_with("exit") or name.starts_with("dies_of"))
+  not hand.passed_names.has(name) and (name.starts_with("exit") or name.starts_with("dies_of"))
 }
 
 // Takes the hands that make up a sweep of `names` from the front of `hands`, and returns them.
@@ -922,14 +922,15 @@ fn expect_sweep(names: [Text], edit hands: List<Hand>) -> List<Hand> {
 // The `named` tests ran before `name` in `origin`, gave that outcome, and have none to spare.
 fn expect_explained(name: Str, named: [Text], origin: Hand, retries: [Hand]) {
   sequence = named + [name]
-  passes = origin.passes.has(name)
+  passes = origin.passed_names.has(name)
   expect not named.is_empty() and origin.names.filter(other => sequence.has(other)) == sequence
-  expect retries.count(hand => hand.names == sequence and hand.passed == passes) >= 3
-  expect retries.count(hand => hand.names == [name] and hand.passed != passes) >= 6
+  expect retries.count(hand => hand.names == sequence and hand.has_last_passed == passes) >= 3
+  expect retries.count(hand => hand.names == [name] and hand.has_last_passed != passes) >= 6
   for spare in named {
     shorter = sequence.filter(other => other != spare)
     expect retries.any(
-      hand => shorter.starts_with(hand.names) and (hand.names != shorter or hand.passed != passes)
+      hand => shorter.starts_with(hand.names)
+        and (hand.names != shorter or hand.has_last_passed != passes)
     )
   }
 }
@@ -940,8 +941,8 @@ test "a hunt's verdicts agree with what the workers saw" (cast: Cast, jobs: FewJ
   with_tool(() => {
     printed = report_on(names.join(" "), "--hunt -j {jobs}")
     hands = Witness.hands()
-    dealt = hands.filter(hand => not hand.is_retry)
-    var retries = hands.filter(hand => hand.is_retry)
+    dealt = hands.filter(hand => not hand.is_after_dealing)
+    var retries = hands.filter(hand => hand.is_after_dealing)
     expect retries.all(hand => hand.company == 0)
 
     hunted =
@@ -952,13 +953,13 @@ test "a hunt's verdicts agree with what the workers saw" (cast: Cast, jobs: FewJ
       name = names[index]
       own = printed.lines().filter(line => line.cut(' ').1 == name)
       failure = rounds.first_where(
-        hand => hand.names.has(name) and not hand.passes.has(name)
+        hand => hand.names.has(name) and not hand.passed_names.has(name)
       ) else {
         expect own == ["passed {name}"]
         continue
       }
 
-      pass = hands.first_where(hand => hand.passes.has(name)) else {
+      pass = hands.first_where(hand => hand.passed_names.has(name)) else {
         expect own == ["broken {name}"]
         continue
       }
@@ -982,12 +983,12 @@ test "whichever start fails in a hunt, each test has one verdict, and it's true"
   with_starts(List.filled(good + 1, Start.quick) + [Start.dies], () => {
     result = run_suite(names.join(" "), "--hunt -j {jobs}")
     hands = Witness.hands()
-    expect hands[..hands.size - 1].all(hand => hand.start.gets_ready or not hand.is_retry)
+    expect hands[..hands.size - 1].all(hand => hand.start.gets_ready or not hand.is_after_dealing)
     expect result.stderr.count("won't start") == hands.count(hand => not hand.start.gets_ready)
     expect (result.exit_code == 2) == result.stdout.contains("unjudged")
     for name in names {
       [line] = result.stdout.lines().filter(line => line.cut(' ').1 == name) else panic("{name}")
-      passes = hands.count(hand => hand.passes.has(name))
+      passes = hands.count(hand => hand.passed_names.has(name))
       match line.cut(' ').0 {
         "passed" => { expect passes >= 3 }
         "broken" => { expect passes == 0 }
@@ -1110,7 +1111,7 @@ test "running out of time doesn't leave a test broken once it has passed in a re
   seconds = each(3..50) * 2 + 1
   with_tool(() => {
     printed = run_suite(names.join(" "), "{hunting} --judge-time {seconds}s").stdout
-    has_passed = Witness.hands().any(hand => hand.passes.has(names[2]))
+    has_passed = Witness.hands().any(hand => hand.passed_names.has(names[2]))
     expect printed.contains("broken {names[2]}") == not has_passed
   })
 }
@@ -1160,7 +1161,7 @@ test "wherever the time runs out, the run is the start of one with no limit, and
       entry = entry_of(name, limited.result.stdout)
       if is_hunt and entry[0] == "broken {name}" {
         // A replay that was never made might have seen it pass.
-        expect limited.hands.all(hand => not hand.passes.has(name))
+        expect limited.hands.all(hand => not hand.passed_names.has(name))
         expect limited.hands.count(hand => hand.names == [name]) >= 3
       } else {
         expect entry == entry_of(name, whole.result.stdout)

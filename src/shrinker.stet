@@ -1,5 +1,5 @@
-// Cuts a history down to the tests that matter. It only proposes suspects, and the judge tries them
-// again before anyone is blamed.
+// Cuts a history down to the tests that matter. It only proposes suspects, and the investigator
+// tries them again before any is named as a culprit or a helper.
 
 spec fn ran_before(history: [Text], first: Text, second: Text) -> Bool {
   any j in 0..history.size {
@@ -14,10 +14,11 @@ pub spec fn is_drawn_from(names: [Text], history: [Text]) -> Bool {
   }
 }
 
-// Returns a part of `history` that still `reproduces` the failure, and from which no one test can
-// be dropped. The whole is taken to reproduce it, and no tests at all are taken not to.
+// Returns a part of `history` that still `reproduces` the failure or the pass that's being
+// explained, and from which no one test can be dropped. The whole is taken to reproduce it, and no
+// tests at all are taken not to.
 //
-// It tries dropping halves, then quarters and so on, so one culprit among n tests takes about
+// It tries dropping halves, then quarters and so on, so finding one test among n takes about
 // 2 log n replays.
 pub fn shrink<E>(history: [Text], reproduces: fn([Text]) -> Bool fails E) -> List<Text> {
   claim if succeeds { is_drawn_from(result, history) }

@@ -39,6 +39,7 @@ spec fn statements(finding: Finding) -> [Text] {
   }
 }
 
+// This gives the order again, and doesn't take it from `Section`, so that a slip there is caught.
 spec fn in_report_order(findings: [Finding]) -> [Finding] {
   // No test is left out, and none comes twice.
   claim is_permutation(result, findings)
@@ -79,30 +80,14 @@ fn report_lines(findings: [Finding]) -> List<Text> {
   // Apart from remarks, the report has just each test's statements, whatever the tests printed.
   claim without_remarks(result) == all_statements(in_report_order(findings))
 
-  var lines = section_lines(findings, :passed)
-  lines.append(section_lines(findings, :broken))
-  prove without_remarks(lines)
-    == all_statements(members(findings, :passed) + members(findings, :broken))
-  lines.append(section_lines(findings, :erratic))
-  prove without_remarks(lines) == all_statements(
-    members(findings, :passed) + members(findings, :broken) + members(findings, :erratic)
-  )
-  lines.append(section_lines(findings, :spoiled))
-  prove without_remarks(lines) == all_statements(
-    members(findings, :passed)
-      + members(findings, :broken)
-      + members(findings, :erratic)
-      + members(findings, :spoiled)
-  )
-  lines.append(section_lines(findings, :dependent))
-  prove without_remarks(lines) == all_statements(
-    members(findings, :passed)
-      + members(findings, :broken)
-      + members(findings, :erratic)
-      + members(findings, :spoiled)
-      + members(findings, :dependent)
-  )
-  lines.append(section_lines(findings, :unjudged))
+  var lines = List<Text>()
+  for index, section in Section.all {
+    invariant without_remarks(lines)
+      == all_statements(Section.all[..index].flat_map(done => members(findings, done)))
+
+    lines.append(section_lines(findings, section))
+  }
+
   lines.push(summary(findings))
   lines
 }

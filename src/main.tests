@@ -4,6 +4,9 @@ import json
 import tasks
 import server/scenarios { CommandResult, read_file, run_command, write_file }
 import ./fake_suite { Hand, Start, Witness }
+import ./report_reader {
+  all_culprits, all_quotes, culprits_of, entry_of, helpers_of, verdict_lines, verdict_of,
+}
 
 with worker.Pipes = fake_suite.SocketsForPipes {}, Witness = fake_suite.Sightings.new()
 with fake_suite.Lock = fake_suite.Holders.new()
@@ -34,8 +37,7 @@ fn report_on(suite: Str, options: Str = "-j 1") -> Text {
 
 // Returns the report's line for each test.
 fn verdicts(suite: Str, options: Str = "-j 1") -> List<Text> {
-  printed = report_on(suite, options)
-  printed.lines().filter(line => line.get(0) is some('a'..='z')).map(line => copy line)
+  verdict_lines(report_on(suite, options))
 }
 
 fn refusal(message: Str) -> CommandResult {
@@ -144,9 +146,7 @@ test "the report quotes the last 2,000 bytes that the test itself printed" with 
   })
 }
 
-fn quoted(suite: Str) -> List<Text> {
-  report_on(suite).lines().filter_map(line => copy try line.strip_prefix("    | "))
-}
+fn quoted(suite: Str) -> List<Text> { all_quotes(report_on(suite)) }
 
 test "a worker that never gets ready ends the run, and fails no test" with scenarios {
   with_tool(() => {
@@ -177,7 +177,7 @@ test "numbers that are out of range are refused" with scenarios {
 // Returns the tests that the report blames. It clears the times, so that they run as listed.
 fn blamed(suite: Str) -> List<Text> {
   write_file(".spoiled-times.json", `{"milliseconds":{}}`)
-  report_on(suite).lines().filter_map(line => copy try line.strip_prefix("    by "))
+  all_culprits(report_on(suite))
 }
 
 test "just the tests that a failure needs are blamed, in the order they ran" with scenarios {
@@ -327,14 +327,12 @@ test "on several workers, each test gets one verdict and only polluters are blam
   names = names_of(suite)
   with_tool(() => {
     printed = report_on(names.join(" "), "-j 3")
-    lines = printed.lines()
     for index, kind in suite {
-      own = lines.filter(line => line.cut(' ').1 == names[index])
-      expect own == ["{kind.alone} {names[index]}"]
-        or (kind is :victim and own == ["spoiled {names[index]}"])
+      word = verdict_of(names[index], printed)
+      expect word == kind.alone or (kind is :victim and word == "spoiled")
     }
 
-    expect lines.all(line => not line.starts_with("    by ") or line.starts_with("    by set:x"))
+    expect all_culprits(printed).all(name => name.starts_with("set:x"))
   })
 }
 
@@ -349,25 +347,6 @@ test "tests are dealt to as many workers as --jobs says, and retried on one" wit
     // Each test is dealt once, with no seat left idle, and then retried three times.
     expect (Clock.monotonic() - started).seconds() == 6 * 10 / jobs + 6 * 3 * 10
   })
-}
-
-// Returns the rest of each line that's under `wanted` in the report and begins with `prefix`.
-fn named_under(wanted: Str, prefix: Str, printed: Str) -> List<Text> {
-  var names = List<Text>(), heading: Text = ""
-  for line in printed.lines() {
-    if not line.starts_with(" ") { heading = line }
-    if heading == wanted and line.strip_prefix(prefix) is some(name) { names.push(name) }
-  }
-
-  names
-}
-
-fn culprits_of(victim: Str, printed: Str) -> List<Text> {
-  named_under("spoiled {victim}", "    by ", printed)
-}
-
-fn helpers_of(name: Str, printed: Str) -> List<Text> {
-  named_under("dependent {name}", "    needs ", printed)
 }
 
 fn dealt_names() -> List<Text> {
@@ -495,8 +474,7 @@ test "whichever starts fail, the report has every test and all that was learned"
     var has_stopped = false, exit_code = 0
     for index, kind in suite {
       name = names[index]
-      [line] = result.stdout.lines().filter(line => line.cut(' ').1 == name) else panic("{name}")
-      word = line.cut(' ').0
+      word = verdict_of(name, result.stdout)
       retries = hands.filter(hand => hand.is_after_dealing and hand.names.last() == name)
       if not dealt.has(name) {
         expect result.stdout.contains("unjudged {name}\n    It was never run")
@@ -951,20 +929,20 @@ test "a hunt's verdicts agree with what the workers saw" (cast: Cast, jobs: FewJ
     rounds = dealt + forward + expect_sweep(hunted.reversed(), edit retries)
     for index, role in cast {
       name = names[index]
-      own = printed.lines().filter(line => line.cut(' ').1 == name)
+      word = verdict_of(name, printed)
       failure = rounds.first_where(
         hand => hand.names.has(name) and not hand.passed_names.has(name)
       ) else {
-        expect own == ["passed {name}"]
+        expect word == "passed"
         continue
       }
 
       pass = hands.first_where(hand => hand.passed_names.has(name)) else {
-        expect own == ["broken {name}"]
+        expect word == "broken"
         continue
       }
 
-      expect own == ["{role.if_mixed} {name}"]
+      expect word == role.if_mixed
       if role.if_mixed == "spoiled" {
         expect_explained(name, culprits_of(name, printed), failure, retries)
       } else {
@@ -987,9 +965,8 @@ test "whichever start fails in a hunt, each test has one verdict, and it's true"
     expect result.stderr.count("won't start") == hands.count(hand => not hand.start.gets_ready)
     expect (result.exit_code == 2) == result.stdout.contains("unjudged")
     for name in names {
-      [line] = result.stdout.lines().filter(line => line.cut(' ').1 == name) else panic("{name}")
       passes = hands.count(hand => hand.passed_names.has(name))
-      match line.cut(' ').0 {
+      match verdict_of(name, result.stdout) {
         "passed" => { expect passes >= 3 }
         "broken" => { expect passes == 0 }
         "unjudged" => { expect hands.size > good + 1 }
@@ -1125,12 +1102,6 @@ fn trial(names: [Text], is_hunt: Bool, limit: Str) -> Trial {
   earlier = Witness.hands().size
   result = run_suite(names.join(" "), "{if is_hunt { hunting } else { "-j 1" }} {limit}")
   Trial { result, took: Clock.monotonic() - started, hands: Witness.hands()[earlier..] }
-}
-
-// Returns the test's line in the report, and those under it.
-fn entry_of(name: Str, printed: Str) -> List<Text> {
-  [heading] = printed.lines().filter(line => line.cut(' ').1 == name) else panic("{name}")
-  [copy heading] + named_under(heading, "", printed)[1..]
 }
 
 type Percent = Int where 0 <= it <= 120

@@ -7,6 +7,7 @@ import ./fake_suite { Hand, Start, Witness }
 import ./report_reader {
   all_culprits, all_quotes, culprits_of, entry_of, helpers_of, verdict_lines, verdict_of,
 }
+import ./roles { HuntSuite, PlainSuite, names_of }
 
 with worker.Pipes = fake_suite.SocketsForPipes {}, Witness = fake_suite.Sightings.new()
 with fake_suite.Lock = fake_suite.Holders.new()
@@ -290,31 +291,14 @@ test "a known culprit that ran on another worker isn't replayed" with scenarios 
   })
 }
 
-// `alone` is the verdict of a test that nothing has spoiled.
-table Kind | steps: Str        | alone: Str {
-  quiet    | "sleep:1"         | "passed"
-  polluter | "set:x"           | "passed"
-  cleaner  | "unset:x"         | "passed"
-  victim   | "hates:x"         | "passed"
-  liar     | "forge:pass+fail" | "broken"
-  crasher  | "exit:3"          | "broken"
-  flaky    | "runs:FP"         | "erratic"
-}
-
-type Suite = List<Kind> where 1 <= it.size <= 12
-
-fn names_of(suite: Suite) -> List<Text> {
-  List.filled_by(suite.size, index => "{suite[index].steps}+{index}")
-}
-
-test "on one worker, the verdicts match a simple model" (suite: Suite) with scenarios {
+test "on one worker, the verdicts match a simple model" (suite: PlainSuite) with scenarios {
   names = names_of(suite)
   var expected = List<Text>(), is_dirty = false
-  for index, kind in suite {
-    word = if kind is :victim and is_dirty { "spoiled" } else { kind.alone }
+  for index, role in suite {
+    word = if role is :hates_x and is_dirty { "spoiled" } else { role.alone }
     expected.push("{word} {names[index]}")
-    if kind is :polluter { is_dirty = true }
-    if kind is :cleaner | :crasher { is_dirty = false }
+    if role is :sets_x { is_dirty = true }
+    if role is :clears_x | :crashes { is_dirty = false }
   }
 
   with_tool(() => {
@@ -322,14 +306,15 @@ test "on one worker, the verdicts match a simple model" (suite: Suite) with scen
   })
 }
 
-test "on several workers, each test gets one verdict and only polluters are blamed" (suite: Suite)
-    with scenarios {
+test "on several workers, each test gets one verdict and only polluters are blamed" (
+  suite: PlainSuite,
+) with scenarios {
   names = names_of(suite)
   with_tool(() => {
     printed = report_on(names.join(" "), "-j 3")
-    for index, kind in suite {
+    for index, role in suite {
       word = verdict_of(names[index], printed)
-      expect word == kind.alone or (kind is :victim and word == "spoiled")
+      expect word == role.alone or (role is :hates_x and word == "spoiled")
     }
 
     expect all_culprits(printed).all(name => name.starts_with("set:x"))
@@ -371,7 +356,7 @@ fn expect_truthful(printed: Str, names: [Text]) {
   }
 }
 
-test "each test is dealt once, and all blame agrees with what the workers saw" (suite: Suite)
+test "each test is dealt once, and all blame agrees with what the workers saw" (suite: PlainSuite)
     with scenarios {
   names = names_of(suite)
   with_tool(() => { expect_truthful(report_on(names.join(" "), "-j 2"), names) })
@@ -443,7 +428,7 @@ type GoodStarts = Int where 0 <= it <= 50
 type FewJobs = Int where 1 <= it <= 3
 
 test "whichever starts fail, the report has every test and all that was learned" (
-  suite: Suite,
+  suite: PlainSuite,
   jobs: FewJobs,
   early: EarlyStarts,
   good: GoodStarts,
@@ -472,7 +457,7 @@ test "whichever starts fail, the report has every test and all that was learned"
     expect hands[..hands.size - 1].all(hand => hand.start.gets_ready or not hand.is_after_dealing)
     was_cut_short = failed_starts.any(hand => hand.is_after_dealing)
     var has_stopped = false, exit_code = 0
-    for index, kind in suite {
+    for index, role in suite {
       name = names[index]
       word = verdict_of(name, result.stdout)
       retries = hands.filter(hand => hand.is_after_dealing and hand.names.last() == name)
@@ -480,11 +465,11 @@ test "whichever starts fail, the report has every test and all that was learned"
         expect result.stdout.contains("unjudged {name}\n    It was never run")
       } else if word == "unjudged" {
         expect result.stdout.contains("unjudged {name}\n    It failed")
-        expect was_cut_short and (kind is :victim or kind.alone != "passed")
+        expect was_cut_short and (role is :hates_x or role.alone != "passed")
         expect not has_stopped or retries.is_empty()
         has_stopped = true
       } else {
-        expect word == kind.alone or (kind is :victim and word == "spoiled")
+        expect word == role.alone or (role is :hates_x and word == "spoiled")
         expect word == "passed" or (not has_stopped and retries.size >= 3)
       }
 
@@ -859,26 +844,6 @@ test "a failed start doesn't leave a test broken once it has passed in a replay"
   })
 }
 
-// Each of these always does the same after the same tests. `if_mixed` is its verdict in a hunt if
-// it has both passed and failed.
-table Role     | steps: Str      | if_mixed: Str {
-  sets_x       | "set:x"         | "passed"
-  sets_y       | "set:y"         | "passed"
-  clears_x     | "unset:x"       | "passed"
-  hates_both   | "hates:x,y"     | "spoiled"
-  dies_of_y    | "dies_of:y"     | "spoiled"
-  needs_x      | "needs:x+set:y" | "dependent"
-  needs_both   | "needs:x,y"     | "dependent"
-  always_fails | "set:x+fail"    | "broken"
-  crashes      | "exit:3"        | "broken"
-}
-
-type Cast = List<Role> where 1 <= it.size <= 8
-
-fn cast_names(cast: Cast) -> List<Text> {
-  List.filled_by(cast.size, index => "{cast[index].steps}+{index}")
-}
-
 fn ends_worker(hand: Hand, name: Str) -> Bool {
   not hand.passed_names.has(name) and (name.starts_with("exit") or name.starts_with("dies_of"))
 }
@@ -913,9 +878,9 @@ fn expect_explained(name: Str, named: [Text], origin: Hand, retries: [Hand]) {
   }
 }
 
-test "a hunt's verdicts agree with what the workers saw" (cast: Cast, jobs: FewJobs)
+test "a hunt's verdicts agree with what the workers saw" (suite: HuntSuite, jobs: FewJobs)
     with scenarios {
-  names = cast_names(cast)
+  names = names_of(suite)
   with_tool(() => {
     printed = report_on(names.join(" "), "--hunt -j {jobs}")
     hands = Witness.hands()
@@ -927,7 +892,7 @@ test "a hunt's verdicts agree with what the workers saw" (cast: Cast, jobs: FewJ
       names.filter(name => dealt.any(hand => hand.names.has(name) and not ends_worker(hand, name)))
     forward = expect_sweep(hunted, edit retries)
     rounds = dealt + forward + expect_sweep(hunted.reversed(), edit retries)
-    for index, role in cast {
+    for index, role in suite {
       name = names[index]
       word = verdict_of(name, printed)
       failure = rounds.first_where(
@@ -953,11 +918,11 @@ test "a hunt's verdicts agree with what the workers saw" (cast: Cast, jobs: FewJ
 }
 
 test "whichever start fails in a hunt, each test has one verdict, and it's true" (
-  cast: Cast,
+  suite: HuntSuite,
   jobs: FewJobs,
   good: GoodStarts,
 ) with scenarios {
-  names = cast_names(cast)
+  names = names_of(suite)
   with_starts(List.filled(good + 1, Start.quick) + [Start.dies], () => {
     result = run_suite(names.join(" "), "--hunt -j {jobs}")
     hands = Witness.hands()
@@ -1107,12 +1072,12 @@ fn trial(names: [Text], is_hunt: Bool, limit: Str) -> Trial {
 type Percent = Int where 0 <= it <= 120
 
 test "wherever the time runs out, the run is the start of one with no limit, and ends in time" (
-  cast: Cast,
+  suite: HuntSuite,
   is_hunt: Bool,
   lingers: Bool,
   percent: Percent,
 ) with scenarios {
-  names = cast_names(cast).map(name => "sleep:7+{if lingers { "lingers+" } else { "" }}{name}")
+  names = names_of(suite).map(name => "sleep:7+{if lingers { "lingers+" } else { "" }}{name}")
   with_tool(() => {
     unjudged = trial(names, is_hunt, "--judge-time 0s")
     whole = trial(names, is_hunt, "")

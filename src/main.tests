@@ -1,20 +1,25 @@
-// These tests run the real main on a simulated machine.
+// Runs the real main on a simulated machine, and tests its command line. The tests in end_to_end/
+// use these helpers too, and have a file for each other subject.
 import exec { Script }
 import json
 import tasks
 import server/scenarios { CommandResult, read_file, run_command, write_file }
 import ./fake_suite { Hand, Start, Witness }
-import ./report_reader {
+import ./end_to_end/report_reader {
   all_culprits, all_quotes, culprits_of, entry_of, helpers_of, verdict_lines, verdict_of,
 }
-import ./roles { HuntSuite, PlainSuite, names_of }
+import ./end_to_end/roles { FewJobs, HuntSuite, PlainSuite, hidden_need, names_of }
+import ./end_to_end/witnessed { dealt_names, expect_truthful, later_hands, replays_of }
 
 with worker.Pipes = fake_suite.SocketsForPipes {}, Witness = fake_suite.Sightings.new()
 with fake_suite.Lock = fake_suite.Holders.new()
 
-fn with_tool(scene: fn()) { with_starts([], scene) }
+pub const hunting = "--hunt -j 1"
 
-fn with_starts(starts: [Start], scene: fn()) {
+pub fn with_tool(scene: fn()) { with_starts([], scene) }
+
+// `starts` says how the first workers start.
+pub fn with_starts(starts: [Start], scene: fn()) {
   scenarios.run(
     main,
     autostart: false,
@@ -25,25 +30,34 @@ fn with_starts(starts: [Start], scene: fn()) {
 }
 
 // Runs the tests that are named by the words of `suite`.
-fn run_suite(suite: Str, options: Str = "-j 1") -> CommandResult {
+pub fn run_suite(suite: Str, options: Str = "-j 1") -> CommandResult {
   run_command("{options} worker", input: suite.replace(" ", "\n"))
 }
 
 // Returns the report of a run that has to finish, with nothing on standard error.
-fn report_on(suite: Str, options: Str = "-j 1") -> Text {
+pub fn report_on(suite: Str, options: Str = "-j 1") -> Text {
   result = run_suite(suite, options)
   expect result.exit_code <= 1 and result.stderr == ""
   result.stdout
 }
 
 // Returns the report's line for each test.
-fn verdicts(suite: Str, options: Str = "-j 1") -> List<Text> {
+pub fn verdicts(suite: Str, options: Str = "-j 1") -> List<Text> {
   verdict_lines(report_on(suite, options))
 }
 
-fn refusal(message: Str) -> CommandResult {
+pub fn refusal(message: Str) -> CommandResult {
   CommandResult { exit_code: 2, stderr: "spoiled: {message}\n" }
 }
+
+pub fn forget_times() { write_file(".spoiled-times.json", `{"milliseconds":{}}`) }
+
+pub fn saved_times() -> timings.Timings {
+  saved = read_file(".spoiled-times.json") else panic("no times were saved")
+  json.decode<timings.Timings>(saved) catch e { panic("{e}") }
+}
+
+pub fn timed_tests() -> List<Text> { saved_times().milliseconds.keys().sorted() }
 
 test "the list comes from a file or from standard input" with scenarios {
   with_tool(() => {
@@ -177,7 +191,7 @@ test "numbers that are out of range are refused" with scenarios {
 
 // Returns the tests that the report blames. It clears the times, so that they run as listed.
 fn blamed(suite: Str) -> List<Text> {
-  write_file(".spoiled-times.json", `{"milliseconds":{}}`)
+  forget_times()
   all_culprits(report_on(suite))
 }
 
@@ -235,13 +249,6 @@ test "a predecessor that dies in a replay hasn't reproduced anything" with scena
     printed = report_on("lives:PF runs:FP")
     expect printed.contains("erratic runs:FP\n") and printed.contains("died before reaching it")
   })
-}
-
-// Returns what each worker that retried `victim` was given before it, joined by spaces.
-fn replays_of(victim: Str) -> List<Text> {
-  Witness.hands()
-    .filter(hand => hand.is_after_dealing and hand.names.last() == victim)
-    .map(hand => hand.names[..hand.names.size - 1].join(" "))
 }
 
 test "known culprits are replayed first, in the order they ran, and then shortened" with scenarios {
@@ -334,28 +341,6 @@ test "tests are dealt to as many workers as --jobs says, and retried on one" wit
   })
 }
 
-fn dealt_names() -> List<Text> {
-  Witness.hands().filter(hand => not hand.is_after_dealing).flat_map(hand => hand.names).sorted()
-}
-
-// Holds the report against what the workers saw, and not against the runner's own logbook.
-fn expect_truthful(printed: Str, names: [Text]) {
-  dealt_hands = Witness.hands().filter(hand => not hand.is_after_dealing)
-  retries = Witness.hands().filter(hand => hand.is_after_dealing)
-  expect dealt_names() == names.sorted()
-
-  // A retry is only evidence if nothing else was running, whatever tests may share.
-  expect retries.all(hand => hand.company == 0)
-  for victim in names.filter(name => printed.lines().has("spoiled {name}")) {
-    culprits = culprits_of(victim, printed)
-    sequence = culprits + [victim]
-    expect not culprits.is_empty()
-    expect dealt_hands.any(hand => hand.names.filter(name => sequence.has(name)) == sequence)
-    expect retries.count(hand => hand.names == sequence and not hand.has_last_passed) >= 3
-    expect retries.count(hand => hand.names == [victim] and hand.has_last_passed) >= 3
-  }
-}
-
 test "each test is dealt once, and all blame agrees with what the workers saw" (suite: PlainSuite)
     with scenarios {
   names = names_of(suite)
@@ -425,7 +410,6 @@ type EarlyStarts = List<Start> where it.size <= 5 and not it.has(:hangs)
 
 // After the early starts, so many more go well. Then one fails, and any after that would go well.
 type GoodStarts = Int where 0 <= it <= 50
-type FewJobs = Int where 1 <= it <= 3
 
 test "whichever starts fail, the report has every test and all that was learned" (
   suite: PlainSuite,
@@ -483,13 +467,6 @@ test "whichever starts fail, the report has every test and all that was learned"
     expect has_stopped == was_cut_short and result.exit_code == exit_code
   })
 }
-
-fn saved_times() -> timings.Timings {
-  saved = read_file(".spoiled-times.json") else panic("no times were saved")
-  json.decode<timings.Timings>(saved) catch e { panic("{e}") }
-}
-
-fn timed_tests() -> List<Text> { saved_times().milliseconds.keys().sorted() }
 
 test "the next run deals the longest test first" with scenarios {
   with_tool(() => {
@@ -553,13 +530,6 @@ test "whatever fails, the saved times survive and a failed test doesn't pass" wi
 
     expect timed_tests() == ["old"] or timed_tests() == ["fail", "old"]
   })
-}
-
-const hunting = "--hunt -j 1"
-
-// Returns what each worker was given after the dealing, joined by spaces.
-fn later_hands() -> List<Text> {
-  Witness.hands().filter(hand => hand.is_after_dealing).map(hand => hand.names.join(" "))
 }
 
 test "a hunt sweeps in the order of the list and then in reverse, on one worker" with scenarios {
@@ -815,9 +785,6 @@ test "dependent tests come between the spoiled and the unjudged" with scenarios 
   })
 }
 
-// The second test undoes what the third needs, until it's dropped from the last one's history.
-const hidden_need: List<Text> = ["set:x+set:a", "unset:x", "needs:x+set:b", "hates:a,b"]
-
 test "in a hunt, a test that only passes in another's replay isn't broken" with scenarios {
   // That replay comes after the test is judged, or before.
   names = each(hidden_need, hidden_need.reversed())
@@ -1062,7 +1029,7 @@ data Trial { result: CommandResult, took: Duration, hands: List<Hand> }
 
 // Hunts among `names` or just judges them, with no saved times.
 fn trial(names: [Text], is_hunt: Bool, limit: Str) -> Trial {
-  write_file(".spoiled-times.json", `{"milliseconds":{}}`)
+  forget_times()
   started = Clock.monotonic()
   earlier = Witness.hands().size
   result = run_suite(names.join(" "), "{if is_hunt { hunting } else { "-j 1" }} {limit}")

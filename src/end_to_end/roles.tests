@@ -1,4 +1,4 @@
-// The parts that a test can play in a generated suite.
+// The suites that several files' tests use, and the parts that a test can play in a generated one.
 
 // `steps` are for the fake worker. `alone` is the test's verdict if no other affects it, and
 // `if_mixed` is its verdict in a hunt if it has both passed and failed.
@@ -27,8 +27,13 @@ pub type HuntRole = Role where it is not :quiet | :hates_x | :lies | :flaky
 
 pub type PlainSuite = List<PlainRole> where 1 <= it.size <= 12
 pub type HuntSuite = List<HuntRole> where 1 <= it.size <= 8
+pub type FewJobs = Int where 1 <= it <= 3
 
 // Each name ends with its position, so that no two are the same.
 pub fn names_of(suite: [Role]) -> List<Text> {
   List.filled_by(suite.size, index => "{suite[index].steps}+{index}")
 }
+
+// A suite in which a test only passes in another's replay. The second test undoes what the third
+// needs, until it's dropped from the last one's history.
+pub const hidden_need: List<Text> = ["set:x+set:a", "unset:x", "needs:x+set:b", "hates:a,b"]

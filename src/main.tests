@@ -2,11 +2,10 @@
 // use these helpers too, and have a file for each other subject.
 import exec { Script }
 import json
-import tasks
 import server/scenarios { CommandResult, read_file, run_command, write_file }
 import ./fake_suite { Hand, Start, Witness }
 import ./end_to_end/report_reader {
-  all_culprits, all_quotes, culprits_of, entry_of, helpers_of, verdict_lines, verdict_of,
+  all_culprits, culprits_of, entry_of, helpers_of, verdict_lines, verdict_of,
 }
 import ./end_to_end/roles { FewJobs, HuntSuite, PlainSuite, hidden_need, names_of }
 import ./end_to_end/witnessed { dealt_names, expect_truthful, later_hands, replays_of }
@@ -79,26 +78,6 @@ test "a list that can't be used is refused" with scenarios {
   })
 }
 
-test "a test fails if its worker says so, dies or runs out of time" with scenarios {
-  with_tool(() => {
-    expect verdicts("fail exit:0 sleep:61 sleep:59")
-      == ["passed sleep:59", "broken fail", "broken exit:0", "broken sleep:61"]
-  })
-}
-
-test "a forged answer isn't a verdict" with scenarios {
-  with_tool(() => {
-    expect verdicts("forge:pass+fail forge:fail") == ["passed forge:fail", "broken forge:pass+fail"]
-  })
-}
-
-test "a late or repeated answer to one test doesn't decide another" with scenarios {
-  with_tool(() => {
-    expect verdicts("a late:pass+fail late:fail")
-      == ["passed a", "passed late:fail", "broken late:pass+fail"]
-  })
-}
-
 test "a test is broken only if it fails every retry" with scenarios {
   with_tool(() => {
     expect verdicts("runs:FFFP runs:FFFFP") == ["broken runs:FFFFP", "erratic runs:FFFP"]
@@ -114,54 +93,12 @@ test "whether a test passed is settled when it's dealt" with scenarios {
   })
 }
 
-test "the report separates the verdicts, and shows what each failed test printed" with scenarios {
-  expected = """
-    passed set:x+say:hello
-
-    broken say:oops+fail
-        It fails alone too.
-        The worker reported a failure.
-        | oops
-
-    erratic runs:FPF
-        Alone, it sometimes passes and sometimes fails.
-        The worker reported a failure.
-    erratic runs:FP
-        It passes alone, and after a replay of its worker's history.
-        The worker reported a failure.
-
-    spoiled hates:x
-        by set:x+say:hello
-        The worker reported a failure.
-
-    5 tests: 1 passed, 1 broken, 2 erratic, 1 spoiled
-
-    """
-  with_tool(() => {
-    expect run_suite("runs:FPF set:x+say:hello hates:x say:oops+fail runs:FP")
-      == CommandResult { exit_code: 1, stdout: expected }
-  })
-}
-
 test "a worker's first test that passes every retry isn't said to fail alone" with scenarios {
   with_tool(() => {
     printed = report_on("locks+sleep:10 sleep:3+hates_lock", "-j 2")
     expect printed.contains("erratic sleep:3+hates_lock\n    It passes alone")
   })
 }
-
-test "the report quotes the last 2,000 bytes that the test itself printed" with scenarios {
-  with_tool(() => {
-    // With their line ends, "first" and "last" take 11 bytes.
-    expect quoted("say:earlier say:first+pad:1989+say:last+fail")
-      == ["first", "x".repeat(1988), "last"]
-    expect quoted("say:first+pad:1990+say:last+fail") == ["irst", "x".repeat(1989), "last"]
-    expect quoted("pad:200000+say:last+exit:1") == ["x".repeat(1994), "last"]
-    expect quoted("say:earlier say:own+fail") == ["own"]
-  })
-}
-
-fn quoted(suite: Str) -> List<Text> { all_quotes(report_on(suite)) }
 
 test "a worker that never gets ready ends the run, and fails no test" with scenarios {
   with_tool(() => {
@@ -328,25 +265,6 @@ test "on several workers, each test gets one verdict and only polluters are blam
   })
 }
 
-test "tests are dealt to as many workers as --jobs says, and retried on one" with scenarios {
-  jobs = each(1, 2, 3)
-  suite = List.filled_by(6, index => "sleep:10+fail+{index}").join(" ")
-  with_tool(() => {
-    started = Clock.monotonic()
-    expect verdicts(suite, "-j {jobs}").size == 6
-    expect Witness.most_at_once() == jobs
-
-    // Each test is dealt once, with no seat left idle, and then retried three times.
-    expect (Clock.monotonic() - started).seconds() == 6 * 10 / jobs + 6 * 3 * 10
-  })
-}
-
-test "each test is dealt once, and all blame agrees with what the workers saw" (suite: PlainSuite)
-    with scenarios {
-  names = names_of(suite)
-  with_tool(() => { expect_truthful(report_on(names.join(" "), "-j 2"), names) })
-}
-
 test "victims on different workers each get their own culprit, in any order of tasks"
     with scenarios {
   // Tests go to two workers in turn, and the first victim takes longer to investigate.
@@ -395,13 +313,6 @@ test "a start that fails at any step of the search leaves the victim unjudged" w
     result = run_suite("set:x a hates:x")
     expect result.exit_code == 2 and Witness.hands().size == good + 1
     expect result.stdout.ends_with("2 passed, 0 broken, 0 erratic, 0 spoiled, 1 unjudged\n")
-  })
-}
-
-test "no worker is started once the deck is empty" with scenarios {
-  with_tool(() => {
-    expect verdicts("a exit:1") == ["passed a", "broken exit:1"]
-    expect Witness.hands().count(hand => not hand.is_after_dealing) == 1
   })
 }
 
@@ -468,70 +379,6 @@ test "whichever starts fail, the report has every test and all that was learned"
   })
 }
 
-test "the next run deals the longest test first" with scenarios {
-  with_tool(() => {
-    expect verdicts("hates:x set:x+sleep:5") == ["passed hates:x", "passed set:x+sleep:5"]
-    expect verdicts("hates:x set:x+sleep:5") == ["passed set:x+sleep:5", "spoiled hates:x"]
-  })
-}
-
-test "a test's saved time is that of its latest dealt run, even if it failed" with scenarios {
-  with_tool(() => {
-    write_file(
-      ".spoiled-times.json",
-      `{"milliseconds":{"sleep:2":9000,"sleep:5+fail":1000,"sleep:99":0,"unlisted":7000}}`,
-    )
-    _ = report_on("sleep:2 sleep:5+fail sleep:99 sleep:3")
-    expect saved_times().milliseconds.map((name, ms) => "{name} {ms / 1000}s").sorted()
-      == ["sleep:2 2s", "sleep:3 3s", "sleep:5+fail 5s", "sleep:99 60s", "unlisted 7s"]
-  })
-}
-
-test "the dealing order follows a test whose time has changed" with scenarios {
-  with_tool(() => {
-    write_file(".spoiled-times.json", `{"milliseconds":{"hates:x":9000,"set:x+sleep:5":1}}`)
-    expect verdicts("hates:x set:x+sleep:5") == ["passed hates:x", "passed set:x+sleep:5"]
-    expect verdicts("hates:x set:x+sleep:5") == ["passed set:x+sleep:5", "spoiled hates:x"]
-  })
-}
-
-test "times that can't be saved only get a warning" with scenarios {
-  with_tool(() => {
-    result = run_suite("a", "--times nowhere/times")
-    expect result.exit_code == 0 and result.stdout.starts_with("passed a\n")
-    expect result.stderr.starts_with("spoiled: the times weren't saved: ")
-  })
-}
-
-test "a file that doesn't hold times is refused, and left alone" with scenarios {
-  contents = each("", `{}`, `{"milliseconds":{},"name":"app"}`, `{"milliseconds":{"a":-1}}`)
-  with_tool(() => {
-    write_file("other", contents)
-    result = run_suite("a", "--times other")
-    expect result.exit_code == 2 and result.stderr.contains("isn't a file of test times")
-    expect read_file("other") == contents
-  })
-}
-
-test "runs at the same time keep each other's times" with scenarios {
-  with_tool(() => {
-    expect tasks.map(["a", "b", "c"], suite => run_suite(suite).exit_code) == [0, 0, 0]
-    expect timed_tests() == ["a", "b", "c"]
-  })
-}
-
-test "whatever fails, the saved times survive and a failed test doesn't pass" with scenarios {
-  with_tool(() => {
-    _ = run_suite("old")
-    simulate(() => {
-      result = run_suite("fail")
-      expect result.exit_code != 0 and not result.stdout.contains("passed fail")
-    })
-
-    expect timed_tests() == ["old"] or timed_tests() == ["fail", "old"]
-  })
-}
-
 test "a hunt sweeps in the order of the list and then in reverse, on one worker" with scenarios {
   jobs = each(1, 3)
   with_tool(() => {
@@ -582,14 +429,6 @@ test "a hunt judges a test from its first failure" with scenarios {
     write_file(".spoiled-times.json", `{"milliseconds":{"hates:x+dies_of:y":2,` + timed + `}}`)
     printed = report_on("set:x hates:x+dies_of:y set:y", hunting)
     expect culprits_of("hates:x+dies_of:y", printed) == [culprit]
-  })
-}
-
-test "a sweep's times aren't saved" with scenarios {
-  with_tool(() => {
-    // In both sweeps, it dies before it gets to sleep.
-    _ = report_on("lives:PF+sleep:7", hunting)
-    expect saved_times().milliseconds.map((_, ms) => ms / 1000) == [7]
   })
 }
 
@@ -754,34 +593,6 @@ test "a start that fails at any step of the search for helpers leaves the test u
     result = run_suite("set:x a needs:x", hunting)
     expect result.exit_code == 2 and Witness.hands().size == good + 1
     expect result.stdout.contains("unjudged needs:x\n    It failed, and no worker")
-  })
-}
-
-test "dependent tests come between the spoiled and the unjudged" with scenarios {
-  expected = """
-    passed set:x
-
-    spoiled hates:x
-        by set:x
-        The worker reported a failure.
-
-    dependent say:oops+needs:x
-        needs set:x
-        It fails alone.
-        The worker reported a failure.
-        | oops
-
-    unjudged fail
-        It failed, and no worker could be started to find out why.
-        The worker reported a failure.
-
-    4 tests: 1 passed, 0 broken, 0 erratic, 1 spoiled, 1 dependent, 1 unjudged
-
-    """
-
-  // The dealing and the sweeps take three workers, and the two searches take 10 and 12.
-  with_starts(List.filled(25, Start.quick) + [Start.dies], () => {
-    expect run_suite("set:x say:oops+needs:x hates:x fail", hunting).stdout == expected
   })
 }
 

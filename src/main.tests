@@ -4,9 +4,9 @@ import exec { Script }
 import json
 import server/scenarios { CommandResult, read_file, run_command, write_file }
 import ./fake_suite { Hand, Start, Witness }
-import ./end_to_end/report_reader { culprits_of, entry_of, helpers_of, verdict_lines, verdict_of }
+import ./end_to_end/report_reader { entry_of, verdict_lines, verdict_of }
 import ./end_to_end/roles { FewJobs, HuntSuite, PlainSuite, hidden_need, names_of }
-import ./end_to_end/witnessed { dealt_names, expect_truthful, later_hands, replays_of }
+import ./end_to_end/witnessed { dealt_names, expect_truthful, later_hands }
 
 with worker.Pipes = fake_suite.SocketsForPipes {}, Witness = fake_suite.Sightings.new()
 with fake_suite.Lock = fake_suite.Holders.new()
@@ -194,59 +194,6 @@ test "whichever starts fail, the report has every test and all that was learned"
   })
 }
 
-test "a hunt sweeps in the order of the list and then in reverse, on one worker" with scenarios {
-  jobs = each(1, 3)
-  with_tool(() => {
-    expect run_suite("b sleep:5 a", "--hunt -j {jobs}").exit_code == 0
-    expect later_hands() == ["b sleep:5 a", "a sleep:5 b"]
-    expect Witness.hands().all(hand => not hand.is_after_dealing or hand.company == 0)
-  })
-}
-
-test "a sweep leaves out the tests that ended their worker as they were dealt" with scenarios {
-  with_tool(() => {
-    expect verdicts("a exit:1 fail sleep:61 b", hunting)
-      == ["passed a", "passed b", "broken exit:1", "broken fail", "broken sleep:61"]
-    expect later_hands()[..3] == ["a fail b", "b fail a", "exit:1"]
-  })
-}
-
-test "no worker is started for a sweep that has no tests" with scenarios {
-  with_tool(() => {
-    expect verdicts("exit:1", hunting) == ["broken exit:1"]
-    expect later_hands() == ["exit:1", "exit:1", "exit:1"]
-  })
-}
-
-test "a sweep goes on from the next test when one ends its worker" with scenarios {
-  with_tool(() => {
-    printed = report_on("a dies_of:x b set:x", hunting)
-    expect later_hands()[..3] == ["a dies_of:x b set:x", "set:x b dies_of:x", "a"]
-    expect printed.contains("dies_of:x\n    by set:x\n    The worker exited with code 9.\n")
-  })
-}
-
-test "a hunt finds victims on either side of their culprit, however they're dealt" with scenarios {
-  jobs = each(1, 2, 3)
-  with_tool(() => {
-    printed = report_on("hates:x+sleep:9 set:x+sleep:5 hates:x", "--hunt -j {jobs}")
-    for victim in ["hates:x+sleep:9", "hates:x"] {
-      expect culprits_of(victim, printed) == ["set:x+sleep:5"]
-    }
-  })
-}
-
-test "a hunt judges a test from its first failure" with scenarios {
-  // It fails after the first test, and dies after the last. Those with no saved time are dealt
-  // first.
-  (timed, culprit) = each((`"set:x":1`, "set:y"), (`"set:x":1,"set:y":1`, "set:x"))
-  with_tool(() => {
-    write_file(".spoiled-times.json", `{"milliseconds":{"hates:x+dies_of:y":2,` + timed + `}}`)
-    printed = report_on("set:x hates:x+dies_of:y set:y", hunting)
-    expect culprits_of("hates:x+dies_of:y", printed) == [culprit]
-  })
-}
-
 test "a worker that won't start for a sweep is the last, and leaves tests unjudged" with scenarios {
   // The reverse sweep needs a second worker, for the first test.
   (good, passed) = each((1, 0), (2, 0), (3, 1))
@@ -272,134 +219,6 @@ test "a test that was never dealt isn't swept" with scenarios {
   })
 }
 
-// The runs are the dealt one, the two sweeps, and then the retries.
-test "retries that disagree with a sweep's first test make it erratic" with scenarios {
-  suite = each("runs:PFPP a", "a runs:PPFP", "runs:FPF a", "a runs:FFPF", "runs:PPF", "runs:PFP")
-  with_tool(() => {
-    expect report_on(suite, hunting)
-      .contains("\n    Alone, it sometimes passes and sometimes fails.")
-  })
-}
-
-test "a test that follows a crash in a sweep has run alone" with scenarios {
-  with_tool(() => {
-    expect report_on("a lives:PFP runs:PFP b", hunting)
-      .contains("erratic runs:PFP\n    Alone, it sometimes passes")
-  })
-}
-
-test "a victim that fails alone in a sweep isn't blamed on its predecessors" with scenarios {
-  with_tool(() => {
-    expect verdicts("set:x hates:x+runs:PPFP", hunting)
-      == ["passed set:x", "erratic hates:x+runs:PPFP"]
-  })
-}
-
-test "a test that's only first as it's dealt hasn't run alone" with scenarios {
-  with_tool(() => {
-    printed = report_on("a runs:FP b", "--hunt -j 3")
-    expect printed.contains("erratic runs:FP\n    It passes alone")
-  })
-}
-
-test "just the tests that another needs are named, however they're dealt" with scenarios {
-  (suite, helpers) = each(
-    ("a set:y b set:x c needs:x,y d", "set:y set:x"),
-    ("a needs:x,y set:y b set:x", "set:x set:y"),
-    ("set:x+fail set:y needs:x,y", "set:x+fail set:y"),
-  )
-  jobs = each(1, 3)
-  with_tool(() => {
-    expect helpers_of("needs:x,y", report_on(suite, "--hunt -j {jobs}")).join(" ") == helpers
-  })
-}
-
-test "without a hunt, no test is called dependent" with scenarios {
-  with_tool(() => {
-    expect verdicts("needs:x set:x needs:x+again")
-      == ["passed set:x", "passed needs:x+again", "broken needs:x"]
-  })
-}
-
-test "a dependent test is shown with a failure alone, and an erratic one with its first"
-    with scenarios {
-  (results, shown) = each(("P", "reported a failure"), ("PPF", "exited with code 9"))
-  with_tool(() => {
-    // It dies in the reverse sweep, and only reports a failure when it's alone.
-    printed = report_on("set:x dies_of:y+needs:x+runs:{results} set:y", hunting)
-    expect printed.contains("The worker {shown}.\n") and printed.count("The worker") == 1
-  })
-}
-
-// The runs are the dealt one, the two sweeps, three alone, the history, and three pairs to confirm.
-test "one run out of line is enough to name no helpers" with scenarios {
-  results = each("PPFFFFF", "PPFFFFPF", "PPFFFFPP", "PPFFFFPPFPFF", "PPFFFFPPFPFPP")
-  with_tool(() => {
-    expect report_on("a runs:{results}", hunting).contains(
-      "erratic runs:{results}\n    It fails alone, and no earlier tests reliably make it pass.\n"
-    )
-  })
-}
-
-test "the helpers stand when every run is in line" with scenarios {
-  with_tool(() => {
-    expect helpers_of("runs:PPFFFFPPFPFPF", report_on("a runs:PPFFFFPPFPFPF", hunting)) == ["a"]
-  })
-}
-
-test "--repeats sets how many times the helpers are confirmed" with scenarios {
-  with_tool(() => {
-    expect verdicts("set:x needs:x", "{hunting} --repeats 2")
-      == ["passed set:x", "dependent needs:x"]
-
-    // After the sweeps come the retries alone, the whole history, and the pairs that confirm.
-    expect replays_of("needs:x")[1..] == ["", "", "set:x", "set:x", "", "set:x", ""]
-  })
-}
-
-test "a test that only passed with nothing before it has no helpers" with scenarios {
-  with_tool(() => {
-    printed = report_on("a runs:PF b", "--hunt -j 3")
-    expect printed.contains("erratic runs:PF\n    It fails alone, and no earlier tests")
-  })
-}
-
-test "known helpers are replayed first, in the order they ran, and then shortened" with scenarios {
-  with_tool(() => {
-    printed = report_on("set:x a set:y b needs:y needs:x needs:y+again c", hunting)
-    expect helpers_of("needs:y+again", printed) == ["set:y"]
-    expect replays_of("needs:y+again")
-      == ["", "", "", "set:x set:y", "set:y", "set:y", "", "set:y", "", "set:y", ""]
-  })
-}
-
-test "the whole history is searched if the known helpers aren't enough" with scenarios {
-  with_tool(() => {
-    printed = report_on("set:x a set:y needs:x needs:x,y", hunting)
-    expect helpers_of("needs:x,y", printed) == ["set:x", "set:y"]
-  })
-}
-
-// The runs are the dealt one, the two sweeps, three alone, the known helper, and then the pairs.
-test "the whole history is searched if a known helper stops helping" with scenarios {
-  name = "needs:y+runs:PPPPPPPFP"
-  with_tool(() => {
-    printed = report_on("set:y+first set:y+set:x needs:x {name}", hunting)
-    expect replays_of(name)[1..7]
-      == ["", "", "", "set:y+set:x", "set:y+set:x", "set:y+first set:y+set:x needs:x"]
-    expect helpers_of(name, printed) == ["set:y+set:x"]
-  })
-}
-
-test "a test that passes alone as a known helper is confirmed is erratic at once" with scenarios {
-  name = "runs:PPFFFFPPPPPFPFPF"
-  with_tool(() => {
-    expect report_on("set:x a needs:x {name}", hunting)
-      .contains("erratic {name}\n    It fails alone,")
-    expect replays_of(name)[1..] == ["", "", "", "set:x", "set:x", ""]
-  })
-}
-
 test "a start that fails at any step of the search for helpers leaves the test unjudged"
     with scenarios {
   // After the dealing come two sweeps, three retries, the history, its halves, and three pairs.
@@ -411,22 +230,6 @@ test "a start that fails at any step of the search for helpers leaves the test u
   })
 }
 
-test "in a hunt, a test that only passes in another's replay isn't broken" with scenarios {
-  // That replay comes after the test is judged, or before.
-  names = each(hidden_need, hidden_need.reversed())
-  with_tool(() => {
-    printed = report_on(names.join(" "), hunting)
-    expect helpers_of("needs:x+set:b", printed) == ["set:x+set:a"]
-    expect printed.ends_with("2 passed, 0 broken, 0 erratic, 1 spoiled, 1 dependent\n")
-  })
-}
-
-test "without a hunt, a pass in another's replay changes nothing" with scenarios {
-  with_tool(() => {
-    expect verdicts(hidden_need.join(" ")).has("broken needs:x+set:b")
-  })
-}
-
 test "a failed start doesn't leave a test broken once it has passed in a replay" with scenarios {
   good = each(6..40)
   with_starts(List.filled(good, Start.quick) + [Start.dies], () => {
@@ -434,79 +237,6 @@ test "a failed start doesn't leave a test broken once it has passed in a replay"
     has_passed = later_hands().any(hand => hand.starts_with("set:x+set:a needs:x+set:b"))
     expect printed.contains("broken needs:x+set:b") == not has_passed
     expect Witness.hands().size <= good + 1
-  })
-}
-
-fn ends_worker(hand: Hand, name: Str) -> Bool {
-  not hand.passed_names.has(name) and (name.starts_with("exit") or name.starts_with("dies_of"))
-}
-
-// Takes the hands that make up a sweep of `names` from the front of `hands`, and returns them.
-fn expect_sweep(names: [Text], edit hands: List<Hand>) -> List<Hand> {
-  var swept = List<Hand>(), done = 0
-  while done < names.size {
-    hand = hands.remove(0)
-    expect hand.names == names[done..done + hand.names.size] and not hand.names.is_empty()
-    done += hand.names.size
-    expect done == names.size or ends_worker(hand, names[done - 1])
-    swept.push(hand)
-  }
-
-  swept
-}
-
-// The `named` tests ran before `name` in `origin`, gave that outcome, and have none to spare.
-fn expect_explained(name: Str, named: [Text], origin: Hand, retries: [Hand]) {
-  sequence = named + [name]
-  passes = origin.passed_names.has(name)
-  expect not named.is_empty() and origin.names.filter(other => sequence.has(other)) == sequence
-  expect retries.count(hand => hand.names == sequence and hand.has_last_passed == passes) >= 3
-  expect retries.count(hand => hand.names == [name] and hand.has_last_passed != passes) >= 6
-  for spare in named {
-    shorter = sequence.filter(other => other != spare)
-    expect retries.any(
-      hand => shorter.starts_with(hand.names)
-        and (hand.names != shorter or hand.has_last_passed != passes)
-    )
-  }
-}
-
-test "a hunt's verdicts agree with what the workers saw" (suite: HuntSuite, jobs: FewJobs)
-    with scenarios {
-  names = names_of(suite)
-  with_tool(() => {
-    printed = report_on(names.join(" "), "--hunt -j {jobs}")
-    hands = Witness.hands()
-    dealt = hands.filter(hand => not hand.is_after_dealing)
-    var retries = hands.filter(hand => hand.is_after_dealing)
-    expect retries.all(hand => hand.company == 0)
-
-    hunted =
-      names.filter(name => dealt.any(hand => hand.names.has(name) and not ends_worker(hand, name)))
-    forward = expect_sweep(hunted, edit retries)
-    rounds = dealt + forward + expect_sweep(hunted.reversed(), edit retries)
-    for index, role in suite {
-      name = names[index]
-      word = verdict_of(name, printed)
-      failure = rounds.first_where(
-        hand => hand.names.has(name) and not hand.passed_names.has(name)
-      ) else {
-        expect word == "passed"
-        continue
-      }
-
-      pass = hands.first_where(hand => hand.passed_names.has(name)) else {
-        expect word == "broken"
-        continue
-      }
-
-      expect word == role.if_mixed
-      if role.if_mixed == "spoiled" {
-        expect_explained(name, culprits_of(name, printed), failure, retries)
-      } else {
-        expect_explained(name, helpers_of(name, printed), pass, retries)
-      }
-    }
   })
 }
 

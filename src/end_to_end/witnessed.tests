@@ -11,10 +11,10 @@ pub fn later_hands() -> List<Text> {
   Witness.hands().filter(hand => hand.is_after_dealing).map(hand => hand.names.join(" "))
 }
 
-// Returns what each worker that retried `victim` was given before it, joined by spaces.
-pub fn replays_of(victim: Str) -> List<Text> {
+// Returns what each worker that retried the `subject` was given before it, joined by spaces.
+pub fn replays_of(subject: Str) -> List<Text> {
   Witness.hands()
-    .filter(hand => hand.is_after_dealing and hand.names.last() == victim)
+    .filter(hand => hand.is_after_dealing and hand.names.last() == subject)
     .map(hand => hand.names[..hand.names.size - 1].join(" "))
 }
 

@@ -61,6 +61,14 @@ test "a file that doesn't hold times is refused, and left alone" with scenarios 
   })
 }
 
+test "a run that can't start a worker leaves the saved times alone" with scenarios {
+  with_tool(() => {
+    _ = report_on("old")
+    worker.Pipes.open.answer_next(:failed(:denied))
+    expect run_suite("new").exit_code == 2 and timed_tests() == ["old"]
+  })
+}
+
 test "runs at the same time keep each other's times" with scenarios {
   with_tool(() => {
     expect tasks.map(["a", "b", "c"], suite => run_suite(suite).exit_code) == [0, 0, 0]
